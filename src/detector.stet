@@ -1,0 +1,84 @@
+// The layout of a detector: its parts, their channels, and the links that those share.
+import ./input
+
+// These limits are far beyond any real readout. They keep the arithmetic within 64 bits.
+const max_channels = 1_000_000
+const max_rate = 1_000_000_000
+pub const max_ticks = 100_000_000
+
+pub type Count = Int where 1 <= it <= max_channels
+pub type SampleBits = Int where 1 <= it <= 16
+pub type Rate = Int where 1 <= it <= max_rate
+pub type Ticks = Int where 0 <= it <= max_ticks
+
+// A group of identical links, with the channels on them.
+pub data Part {
+  name: Text,
+  links: Count,
+  channels: Count,  // on each link
+  bits: SampleBits,
+  rate: Rate,     // the bits that each link sends in a tick
+  before: Ticks,  // the samples that a window has before its collision
+  after: Ticks,   // and after it
+}
+
+pub fn Part.window_size(self) -> Int { @before + 1 + @after }
+
+pub fn channel_count(parts: [Part]) -> Int { parts.sum(part => part.links * part.channels) }
+
+pub fn link_count(parts: [Part]) -> Int { parts.sum(part => part.links) }
+
+const example_file: Str = embed "../examples/detector.txt"
+
+pub fn example() -> List<Part> {
+  parse(example_file) catch _ { panic("the example is invalid") }
+}
+
+pub fn parse(text: Str) -> List<Part> {
+  var parts = List<Part>(), names = Set<Text>(), channels = 0
+  input.each_row(text, row => {
+    part = parse_part(row)
+    if names.has(part.name) {
+      fail row.invalid("there's already a part called {part.name}")
+    }
+
+    channels += part.links * part.channels
+    if channels > max_channels {
+      fail row.invalid("the detector has more than {max_channels.with_commas()} channels")
+    }
+
+    names.add(part.name)
+    parts.push(part)
+  })
+
+  if parts.is_empty() {
+    fail input.Invalid { line_number: none, reason: "it has no parts" }
+  }
+
+  parts
+}
+
+fn parse_part(row: input.Row) -> Part {
+  [name, _, _, _, _, _, _] =
+    row.words else fail row.invalid("expected: name links channels bits rate before after")
+  if not is_name(name) {
+    fail row.invalid("a name starts with a letter, and has only letters, digits, - and _")
+  }
+
+  Part {
+    name,
+    links: row.number(1, "links", 1, max_channels),
+    channels: row.number(2, "channels", 1, max_channels),
+    bits: row.number(3, "bits", 1, 16),
+    rate: row.number(4, "rate", 1, max_rate),
+    before: row.number(5, "before", 0, max_ticks),
+    after: row.number(6, "after", 0, max_ticks),
+  }
+}
+
+// A name is printed as it is, in CSV cells and on terminals.
+fn is_name(word: Str) -> Bool {
+  word.get(0) is some(first)
+    and first.is_letter()
+    and word.bytes.all(c => c.is_letter() or c.is_digit() or c is '-' | '_')
+}
