@@ -1,0 +1,58 @@
+const beam = Beam { collisions: 20_000, spacing: 4.0, latency: 100, jitter: 20, seed: 1 }
+
+fn collisions_of(triggers: [Trigger]) -> List<Tick> {
+  triggers.map(each => each.collision).sorted()
+}
+
+test "every tick has the same chance of a collision" {
+  ticks = collisions_of(generate(beam))
+  gaps = List.filled_by(ticks.size - 1, i => ticks[i + 1] - ticks[i])
+  expect ticks.size == 20_000 and gaps.min() == 1
+
+  // With a chance of 1 in 4, a quarter of the gaps are 1 and 3/16 are 2. Each margin is about four
+  // standard deviations.
+  expect (gaps.sum() - 80_000).abs() < 2000
+  expect (gaps.count(gap => gap == 1) - 5000).abs() < 250
+  expect (gaps.count(gap => gap == 2) - 3750).abs() < 220
+}
+
+test "a spacing of 1 puts a collision in every tick" {
+  expect collisions_of(generate(Beam { ..beam, collisions: 4, spacing: 1.0 })) == [1, 2, 3, 4]
+}
+
+test "decisions come in order, after every delay that the jitter allows" {
+  triggers = generate(beam)
+  expect triggers.map(trigger => trigger.decision).is_sorted()
+  expect not triggers.map(trigger => trigger.collision).is_sorted()
+  expect Set.of(triggers.map(trigger => trigger.decision - trigger.collision))
+    == Set.of(List.filled_by(21, i => 100 + i))
+}
+
+test "the seed chooses the collisions, whatever the delays are" {
+  short = Beam { ..beam, collisions: 100 }
+  ticks = collisions_of(generate(short))
+  expect collisions_of(generate(Beam { ..short, latency: 7, jitter: 999 })) == ticks
+  expect collisions_of(generate(Beam { ..short, seed: 2 })) != ticks
+}
+
+test "any beam can be generated" (any_beam: Beam) {
+  expect generate(Beam { ..any_beam, collisions: 20 }).size == 20
+}
+
+test "a file's triggers are put in the order of their decisions" {
+  expect parse("9 20\n# a tie\n3 20\n10 12\n", 2).map(trigger => trigger.collision) == [10, 9, 3]
+}
+
+fn problem(text: Str) -> Text {
+  _ = parse(text, 2) catch e { return "{e.line_number else 0}: {e.reason}" }
+  "none"
+}
+
+test "a mistake is reported with its line" {
+  range = "must be a whole number from 0 to 1,000,000,000,000,000,000"
+  expect problem("") == "0: it has no triggers"
+  expect problem("1 3\n1") == "2: expected: collision decision"
+  expect problem("-1 3") == "1: collision {range}"
+  expect problem("1 1000000000000000001") == "1: decision {range}"
+  expect problem("5 6") == "1: the decision comes before tick 7, when its window ends"
+}
