@@ -24,6 +24,9 @@ pub data Part {
 
 pub fn Part.window_size(self) -> Int { @before + 1 + @after }
 
+// The bits that one tick's samples take on a link.
+pub fn Part.row_bits(self) -> Int { @channels * @bits }
+
 pub fn channel_count(parts: [Part]) -> Int { parts.sum(part => part.links * part.channels) }
 
 pub fn link_count(parts: [Part]) -> Int { parts.sum(part => part.links) }

@@ -1,0 +1,57 @@
+// A link takes four ticks to send one tick's samples, a channel in each.
+const slow = Part { name: "slow", links: 1, channels: 4, bits: 8, rate: 8, before: 0, after: 1 }
+
+// A link that's never behind, but needs five ticks of history.
+const long = Part { name: "long", links: 1, channels: 1, bits: 1, rate: 99, before: 5, after: 0 }
+
+// Returns each trigger's faults, which are none if it's accepted.
+fn faults(parts: [Part], depth: Depth, times: [(Tick, Tick)]) -> List<List<Fault>> {
+  var gate = Gate.new(parts, depth)
+  times.map(((collision, decision)) => match gate.decide(Trigger { collision, decision }) {
+    :accepted(_) => List<Fault>()
+    :refused(found) => found
+  })
+}
+
+fn no_room(part: Size, channel: Size, tick: Int) -> Fault {
+  Fault { part, cause: :no_room, channel, tick }
+}
+
+fn overwritten(part: Size, tick: Int) -> Fault {
+  Fault { part, cause: :overwritten, channel: 0, tick }
+}
+
+test "a window is overwritten when its first sample is `depth` ticks old" {
+  expect faults([long], 8, [(10, 12)]) == [[]]
+  expect faults([long], 8, [(10, 13)]) == [[overwritten(0, 5)]]
+}
+
+test "a sample may leave in the last tick before it would be overwritten" {
+  // Tick 11's samples leave in ticks 15 to 18.
+  expect faults([slow], 8, [(10, 11)]) == [[]]
+  expect faults([slow], 7, [(10, 11)]) == [[no_room(0, 3, 11)]]
+  expect faults([slow], 6, [(10, 11)]) == [[no_room(0, 2, 11)]]
+}
+
+test "a trigger waits for those ahead of it, and a refused one takes no room" {
+  expect faults([slow], 8, [(10, 11), (17, 18), (18, 19)]) == [[], [no_room(0, 3, 18)], []]
+}
+
+test "an overlapping window needs room only for its new samples" {
+  expect faults([slow], 11, [(10, 11), (11, 12), (10, 12)]) == [[], [], []]
+  expect faults([slow], 11, [(10, 11), (12, 13)]) == [[], [no_room(0, 1, 13)]]
+}
+
+test "a trigger that one part refuses pins nothing in another" {
+  expect faults([slow, long], 10, [(10, 15), (14, 15)])
+    == [[no_room(0, 2, 11), overwritten(1, 5)], []]
+  expect faults([slow, Part { ..long, before: 8 }], 10, [(10, 12), (12, 13)])
+    == [[overwritten(1, 2)], []]
+}
+
+test "the largest numbers don't overflow" {
+  huge = Part { ..slow, channels: 1_000_000, bits: 16, rate: 1_000_000_000, after: 99_999_999 }
+  last = 1_000_000_000_000_000_000
+  expect faults([huge], max_ticks, [(0, 99_999_999), (last - 99_999_999, last), (0, last)])
+    == [[], [], [overwritten(0, 0)]]
+}
