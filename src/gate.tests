@@ -1,3 +1,5 @@
+import ./model
+
 // A link takes four ticks to send one tick's samples, a channel in each.
 const slow = Part { name: "slow", links: 1, channels: 4, bits: 8, rate: 8, before: 0, after: 1 }
 
@@ -54,4 +56,49 @@ test "the largest numbers don't overflow" {
   last = 1_000_000_000_000_000_000
   expect faults([huge], max_ticks, [(0, 99_999_999), (last - 99_999_999, last), (0, last)])
     == [[], [], [overwritten(0, 0)]]
+}
+
+fn faults_in(world: model.World) -> List<List<Fault>> {
+  faults(world.parts, world.depth, world.triggers.map(each => (each.collision, each.decision)))
+}
+
+// Checks that a part's fault blames just the channels that the model saw fail, for the same cause.
+fn check_part(index: Int, part: Part, found: Fault?, outcome: model.Outcome) {
+  gone = outcome.overwritten.filter(sample => sample.channel.part == index)
+  failed = if gone.is_empty() {
+    outcome.lost.filter(each => each.channel.part == index)
+  } else {
+    gone
+  }
+
+  expect (found is none) == failed.is_empty()
+  fault = found else return
+  expect fault.cause == if gone.is_empty() { Cause.no_room } else { Cause.overwritten }
+  for link in 0..part.links {
+    named = model.Channel { part: index, link, channel: fault.channel }
+    expect failed.has(model.Sample { channel: named, tick: fault.tick })
+    for channel in 0..part.channels {
+      has_failed = failed.any(each => each.channel == model.Channel { ..named, channel })
+      expect has_failed == (channel >= fault.channel)
+    }
+  }
+}
+
+test "the gate refuses what a tick-by-tick model can't deliver, and nothing else" (seed: Int) {
+  world = model.random_world(seed)
+  outcomes = model.run(world).outcomes
+  for number, found in faults_in(world) {
+    for index, part in world.parts {
+      check_part(index, part, found.filter(fault => fault.part == index).first(), outcomes[number])
+    }
+  }
+}
+
+test "the random worlds reach every kind of verdict" {
+  verdicts = List.filled_by(200, seed => seed).flat_map(seed => faults_in(model.random_world(seed)))
+  expect verdicts.count(found => found.is_empty()) > 500
+  expect verdicts.count(found => found.size > 1) > 100
+  for cause in Cause.all {
+    expect verdicts.count(found => found.any(fault => fault.cause == cause)) > 300
+  }
 }

@@ -1,0 +1,138 @@
+// A slow and obvious detector for the tests to compare with. Every channel has its own ring, every
+// tick is played, and links send a bit at a time. It finds out whether a trigger fits by trying it
+// on a copy of itself, and shares no logic with the program.
+import random
+import ./detector { Part }
+import ./triggers { Trigger }
+
+pub data Channel { part: Int, link: Int, channel: Int }
+pub data Sample { channel: Channel, tick: Int }
+
+// A trigger is accepted if both lists are empty.
+pub data Outcome {
+  overwritten: List<Sample>,  // the window's samples that were gone when the trigger came
+  lost: List<Sample>,         // those that would have been overwritten while they were pinned
+}
+
+pub fn Outcome.is_accepted(self) -> Bool { @overwritten.is_empty() and @lost.is_empty() }
+
+// A cell stands for a sample by the tick in which it was recorded.
+data Cell { tick: Int, was_pinned: Bool }
+
+data Link {
+  part: Int,
+  number: Int,
+  rings: List<List<Cell>>,
+  queue: List<Sample>,
+  bits_sent: Int,  // of the first sample in the queue
+}
+
+data Model { parts: List<Part>, depth: Int, now: Int, links: List<Link>, lost: List<Sample> }
+
+fn Model.new(parts: [Part], depth: Int) -> Model {
+  // It's tick 0, and the rings have been recording since long before.
+  var ring = List.filled(depth, Cell { tick: 0, was_pinned: false })
+  for tick in 1 - depth..=0 { ring[tick.floor_mod(depth)].tick = tick }
+  var links = List<Link>()
+  for index, part in parts {
+    for number in 0..part.links {
+      rings = List.filled(part.channels, ring)
+      links.push(Link { part: index, number, rings, queue: [], bits_sent: 0 })
+    }
+  }
+
+  Model { parts, depth, now: 0, links, lost: [] }
+}
+
+// Finishes this tick by sending, and begins the next by recording.
+fn Model.step(edit self) {
+  for edit link in @links {
+    part = @parts[link.part]
+    for _ in 0..part.rate {
+      if link.queue.is_empty() { break }
+      link.bits_sent += 1
+      if link.bits_sent < part.bits { continue }
+      link.bits_sent = 0
+      sample = link.queue.remove(0)
+      cell = link.rings[sample.channel.channel][sample.tick.floor_mod(@depth)]
+      if cell.tick != sample.tick { @lost.push(sample) }
+    }
+  }
+
+  @now += 1
+  for edit link in @links {
+    for edit ring in link.rings { ring[@now % @depth] = Cell { tick: @now, was_pinned: false } }
+  }
+}
+
+fn Model.drain(edit self) {
+  while @links.any(link => not link.queue.is_empty()) { @step() }
+}
+
+// Pins a collision's window, and returns the samples of it that the rings no longer have.
+fn Model.pin(edit self, collision: Int) -> List<Sample> {
+  var missing = List<Sample>()
+  for edit link in @links {
+    part = @parts[link.part]
+    for tick in collision - part.before..=collision + part.after {
+      for channel in 0..part.channels {
+        sample = Sample { channel: Channel { part: link.part, link: link.number, channel }, tick }
+        edit cell = link.rings[channel][tick.floor_mod(@depth)]
+        if cell.tick != tick {
+          missing.push(sample)
+        } else if not cell.was_pinned {
+          cell.was_pinned = true
+          link.queue.push(sample)
+        }
+      }
+    }
+  }
+
+  missing
+}
+
+fn Model.offer(edit self, trigger: Trigger) -> Outcome {
+  while @now < trigger.decision { @step() }
+  var trial = copy self
+  overwritten = trial.pin(trigger.collision)
+  trial.drain()
+  outcome = Outcome { overwritten, lost: trial.lost }
+  if outcome.is_accepted() { _ = @pin(trigger.collision) }
+  outcome
+}
+
+pub data World { parts: List<Part>, depth: Int, triggers: List<Trigger> }
+
+pub data Run { outcomes: List<Outcome> }
+
+pub fn run(world: World) -> Run {
+  var model = Model.new(world.parts, world.depth), outcomes = List<Outcome>()
+  for trigger in world.triggers { outcomes.push(model.offer(trigger)) }
+  model.drain()
+  expect model.lost == []
+  Run { outcomes }
+}
+
+// Returns a small, crowded world. Its triggers overlap, tie, repeat and come out of order, and now
+// and then there's a lull that's longer than the rings.
+pub fn random_world(seed: Int) -> World {
+  var rng = random.new(seed)
+  parts = List.filled_by(rng.between(1, 3), index => Part {
+    name: "part{index}",
+    links: rng.between(1, 2),
+    channels: rng.between(1, 4),
+    bits: rng.between(1, 16),
+    rate: rng.between(4, 40),
+    before: rng.between(0, 3),
+    after: rng.between(0, 3),
+  })
+
+  min_delay = parts.map(part => part.after).max() else panic("there's a part")
+  var triggers = List<Trigger>(), collision = 0
+  for _ in 0..rng.between(1, 25) {
+    collision += if rng.chance(0.1) { rng.below(50) } else { rng.below(6) }
+    triggers.push(Trigger { collision, decision: collision + min_delay + rng.below(9) })
+  }
+
+  World { parts, depth: rng.between(1, 30), triggers: triggers.sorted_by(each => each.decision) }
+}
