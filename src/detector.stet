@@ -31,6 +31,11 @@ pub fn channel_count(parts: [Part]) -> Int { parts.sum(part => part.links * part
 
 pub fn link_count(parts: [Part]) -> Int { parts.sum(part => part.links) }
 
+// The ticks from a collision until every part has stored its window. No decision can come sooner.
+pub fn min_delay(parts: [Part]) -> Ticks {
+  parts.map(part => part.after).max() else panic("a detector has at least one part")
+}
+
 const example_file: Str = embed "../examples/detector.txt"
 
 pub fn example() -> List<Part> {

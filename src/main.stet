@@ -2,15 +2,53 @@
 import cli
 import io
 import system
-import ./detector { Part }
+import ./detector { Part, Ticks }
+import ./gate { Depth, Gate }
 import ./input
+import ./report
+import ./triggers { Trigger }
 
 // Simulates a detector's sample rings, and finds the collisions that full buffers make it miss.
 data Options {
+  command: Command,
   detector: cli.File?,  // the detector's parts (default: an example with 4,096 channels)
+  triggers: cli.File?,  // read the triggers, and don't draw them at random
+  collisions: triggers.Collisions?,  // how many collisions to draw (default: 20000)
+  spacing: triggers.Spacing?,  // the mean ticks from one to the next (default: 400)
+  latency: Ticks?,  // the shortest delay of a trigger (default: 100)
+  jitter: Ticks?,  // the most that's added to that delay (default: 20)
+  seed: Int?,  // chooses the random collisions and delays (default: 1)
 }
 
-Options is cli.Cli { detector as "--detector FILE" }
+type Command =
+  | trace(depth: Depth)  // list each trigger's verdict, as CSV
+
+Options is cli.Cli {
+  command as "COMMAND",
+  detector as "--detector FILE",
+  triggers as "--triggers FILE",
+  spacing as "--spacing TICKS",
+  latency as "--latency TICKS",
+  jitter as "--jitter TICKS"
+}
+
+fn Options.beam(self) -> triggers.Beam {
+  triggers.Beam {
+    collisions: @collisions else 20_000,
+    spacing: @spacing else 400.0,
+    latency: @latency else 100,
+    jitter: @jitter else 20,
+    seed: @seed else 1,
+  }
+}
+
+fn Options.describes_beam(self) -> Bool {
+  @collisions is not none
+    or @spacing is not none
+    or @latency is not none
+    or @jitter is not none
+    or @seed is not none
+}
 
 // Holds the message for the user.
 data BadInput { message: Text }
@@ -28,13 +66,55 @@ fn read_detector(options: Options) -> List<Part> {
   parse_file(file, detector.parse)
 }
 
+fn read_triggers(options: Options, min_delay: Ticks) -> List<Trigger> {
+  if options.triggers is some(file) {
+    if options.describes_beam() {
+      fail BadInput { message: "--triggers can't be used with the options for random triggers" }
+    }
+
+    return parse_file(file, text => triggers.parse(text, min_delay))
+  }
+
+  beam = options.beam()
+  if beam.latency < min_delay {
+    fail BadInput {
+      message: "--latency must be at least {min_delay}, for every window to be stored",
+    }
+  }
+
+  triggers.generate(beam)
+}
+
+fn print_trace(parts: [Part], depth: Depth, offered: [Trigger]) {
+  var decider = Gate.new(parts, depth)
+  io.with_stdout(add => {
+    add(report.trace_header)
+    for trigger in offered {
+      add(report.trace_line(parts, trigger, decider.decide(trigger)))
+    }
+  })
+}
+
+fn run(options: Options) {
+  parts = read_detector(options)
+  offered = read_triggers(options, detector.min_delay(parts))
+  match options.command {
+    :trace(depth) => print_trace(parts, depth, offered)
+  }
+}
+
 fn report_error(exit_code: u8, message: Str) -> u8 {
   io.report(exit_code, "readout: {system.unquoted_line(message)}")
 }
 
 fn main() -> u8 {
   options = cli.read<Options>("readout") catch e { return cli.report(e) }
-  parts = read_detector(options) catch e { return report_error(2, e.message) }
-  Console.print("{detector.channel_count(parts)} channels on {detector.link_count(parts)} links")
+  run(options) catch failure {
+    return match failure {
+      BadInput(bad) => report_error(2, bad.message)
+      io.Error(e) => report_error(3, "the output is incomplete: {e.unquoted()}")
+    }
+  }
+
   0
 }

@@ -1,27 +1,95 @@
 // These tests run the real main on a simulated machine.
-import server/scenarios { CommandResult, run_command }
+import server/scenarios { CommandResult, run_command, start_command }
+
+const files = [
+  ("small", "fast 2 1 8 8 0 0\nslow 1 2 8 8 1 1\n"),
+  ("six", "10 11\n11 12\n14 15\n30 36\n40 47\n50 51\n"),
+  ("bad", "\nfast 2\n"),
+  ("early", "5 5\n"),
+  ("empty", ""),
+]
+
+// At a depth of 7, these triggers overlap, run out of room and come too late.
+const small_run = "--detector small --triggers six"
 
 fn with_tool(scene: fn()) {
-  files = [("small", "fast 2 1 8 8 0 0\nslow 1 2 8 8 1 1\n"), ("bad", "\nfast 2\n"), ("empty", "")]
-  scenarios.run(main, autostart: false, files: files.map(x => (x.0, x.1.bytes)), scene)
+  scenarios.run(main, autostart: false, files: files.map(file => (file.0, file.1.bytes)), scene)
 }
+
+fn printed(lines: Str) -> CommandResult { CommandResult { stdout: "{lines}\n" } }
 
 fn refused(message: Str) -> CommandResult {
   CommandResult { exit_code: 2, stderr: "readout: {message}\n" }
 }
 
-test "it reads the detector that's named, or else the example" with scenarios {
+test "a trace names a buffer for each refusal" with scenarios {
+  // The slow link sends ticks 9 to 12 during ticks 11 to 18. Tick 13 would follow in 19 and 20, but
+  // it's overwritten as 20 begins.
   with_tool(() => {
-    expect run_command("") == CommandResult { stdout: "4096 channels on 43 links\n" }
-    expect run_command("--detector small") == CommandResult { stdout: "4 channels on 3 links\n" }
+    expect run_command("trace 7 {small_run}") == printed("""
+      collision,decision,verdict,buffer,sample
+      10,11,accepted,,
+      11,12,accepted,,
+      14,15,no_room,slow/0/0,15
+      30,36,overwritten,slow/0/0,29
+      40,47,overwritten,fast/0/0,40
+      50,51,accepted,,
+      """)
   })
 }
 
-test "a bad detector file is refused" with scenarios {
+test "the options for random triggers are used" with scenarios {
   with_tool(() => {
-    expect run_command("--detector x") == refused("x: no such file or folder")
-    expect run_command("--detector empty") == refused("empty: it has no parts")
-    expect run_command("--detector bad")
+    beam = "trace 99 --detector small --collisions 2"
+    expect run_command("{beam} --spacing 1 --latency 5 --jitter 0") == printed("""
+      collision,decision,verdict,buffer,sample
+      1,6,accepted,,
+      2,7,accepted,,
+      """)
+    expect run_command("{beam} --seed 1") == run_command(beam)
+    expect run_command("{beam} --seed 2") != run_command(beam)
+  })
+}
+
+test "a bad file is refused" with scenarios {
+  with_tool(() => {
+    expect run_command("trace 7 --detector x") == refused("x: no such file or folder")
+    expect run_command("trace 7 --detector empty") == refused("empty: it has no parts")
+    expect run_command("trace 7 --detector bad")
       == refused("bad:2: expected: name links channels bits rate before after")
+    expect run_command("trace 7 --triggers bad")
+      == refused("bad:2: collision must be a whole number from 0 to 1,000,000,000,000,000,000")
+  })
+}
+
+test "a decision can't come before its window is stored" with scenarios {
+  with_tool(() => {
+    expect run_command("trace 7 --latency 22")
+      == refused("--latency must be at least 23, for every window to be stored")
+    expect run_command("trace 7 --latency 23 --collisions 1").exit_code == 0
+    expect run_command("trace 7 --detector small --triggers early")
+      == refused("early:1: the decision comes before tick 6, when its window ends")
+  })
+}
+
+test "a bad command line is refused" with scenarios {
+  with_tool(() => {
+    for option in ["collisions", "spacing", "latency", "jitter", "seed"] {
+      expect run_command("trace 7 {small_run} --{option} 1")
+        == refused("--triggers can't be used with the options for random triggers")
+    }
+
+    for arguments in ["", "trace", "trace 0", "trace 7 --spacing 0.9", "trace 7 --spacing nan"] {
+      result = run_command(arguments)
+      expect result.exit_code == 2 and result.stdout == ""
+    }
+  })
+}
+
+test "a reader that goes away ends the tool with 141" with scenarios {
+  with_tool(() => {
+    process = start_command("trace 7 {small_run}")
+    process.close_output()
+    expect process.wait_for_exit(1m) == 141
   })
 }

@@ -5,6 +5,6 @@ set -eu
 "$PROGRAM" --help | grep -q usage
 
 code=0
-"$PROGRAM" --detector missing 2> err || code=$?
+"$PROGRAM" trace 7 --detector missing 2> err || code=$?
 [ "$code" = 2 ]
 grep -q 'no such file or folder' err
