@@ -6,6 +6,7 @@ import ./detector { Part, Ticks }
 import ./gate { Depth, Gate }
 import ./input
 import ./report
+import ./sweep
 import ./triggers { Trigger }
 
 // Simulates a detector's sample rings, and finds the collisions that full buffers make it miss.
@@ -20,8 +21,11 @@ data Options {
   seed: Int?,  // chooses the random collisions and delays (default: 1)
 }
 
+type Depths = List<Depth> where it.size > 0
+
 type Command =
-  | trace(depth: Depth)  // list each trigger's verdict, as CSV
+  | sweep(depths: Depths)  // report the collisions missed at each buffer depth, in samples
+  | trace(depth: Depth)    // list each trigger's verdict, as CSV
 
 Options is cli.Cli {
   command as "COMMAND",
@@ -85,6 +89,11 @@ fn read_triggers(options: Options, min_delay: Ticks) -> List<Trigger> {
   triggers.generate(beam)
 }
 
+fn print_sweep(parts: [Part], depths: [Depth], offered: [Trigger]) {
+  trials = sweep.run(parts, depths, offered)
+  io.with_stdout(add => add(report.sweep_text(parts, trials, offered.size)))
+}
+
 fn print_trace(parts: [Part], depth: Depth, offered: [Trigger]) {
   var decider = Gate.new(parts, depth)
   io.with_stdout(add => {
@@ -99,6 +108,7 @@ fn run(options: Options) {
   parts = read_detector(options)
   offered = read_triggers(options, detector.min_delay(parts))
   match options.command {
+    :sweep(depths) => print_sweep(parts, depths, offered)
     :trace(depth) => print_trace(parts, depth, offered)
   }
 }

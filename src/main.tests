@@ -38,6 +38,22 @@ test "a trace names a buffer for each refusal" with scenarios {
   })
 }
 
+test "a sweep gives the fraction missed and the channels responsible" with scenarios {
+  // The hardest trigger is the one at 47. Its last sample, from tick 41, leaves in tick 52.
+  with_tool(() => {
+    expect run_command("sweep 7 9 11 12 {small_run}") == printed("""
+      4 channels on 3 links, 6 collisions
+
+      depth  missed  fraction  channels responsible  overwritten  no room  sole cause
+          7       3  50.0000%  slow/0/0-1                      2        1           2
+                               fast/0-1/0                      1        0           0
+          9       3  50.0000%  slow/0/0-1                      0        3           3
+         11       1  16.6667%  slow/0/1                        0        1           1
+         12       0   0.0000%  none
+      """)
+  })
+}
+
 test "the options for random triggers are used" with scenarios {
   with_tool(() => {
     beam = "trace 99 --detector small --collisions 2"
@@ -79,7 +95,14 @@ test "a bad command line is refused" with scenarios {
         == refused("--triggers can't be used with the options for random triggers")
     }
 
-    for arguments in ["", "trace", "trace 0", "trace 7 --spacing 0.9", "trace 7 --spacing nan"] {
+    for arguments in [
+      "",
+      "sweep",
+      "trace",
+      "trace 0",
+      "trace 7 --spacing 0.9",
+      "trace 7 --spacing nan",
+    ] {
       result = run_command(arguments)
       expect result.exit_code == 2 and result.stdout == ""
     }

@@ -1,6 +1,8 @@
 // The text that the commands print.
+import unicode
 import ./detector { Part }
 import ./gate { Verdict }
+import ./sweep { Trial }
 import ./triggers { Trigger }
 
 // A channel's name, which is also its ring's. Links and channels are numbered from 0.
@@ -19,4 +21,56 @@ pub fn trace_line(parts: [Part], trigger: Trigger, verdict: Verdict) -> Text {
   }
 
   "{trigger.collision},{trigger.decision},{outcome}\n"
+}
+
+pub fn sweep_text(parts: [Part], trials: [Trial], collisions: Int) -> Text {
+  channels = detector.channel_count(parts).with_noun("channel", "channels")
+  links = detector.link_count(parts).with_noun("link", "links")
+  "{channels} on {links}, {collisions.with_noun("collision", "collisions")}\n\n"
+    + miss_table(parts, trials)
+}
+
+fn miss_table(parts: [Part], trials: [Trial]) -> Text {
+  var rows: List<List<Text>> = [
+    ["depth", "missed", "fraction", "channels responsible", "overwritten", "no room", "sole cause"],
+  ]
+
+  for trial in trials {
+    counts = trial.tally
+    percent = 100.0 * F64(counts.missed) / F64(counts.kept + counts.missed)
+    totals: List<Text> = ["{trial.depth}", counts.missed.with_commas(), "{percent.to_fixed(4)}%"]
+    culprits = blame_rows(parts, trial)
+    if culprits.is_empty() { rows.push(totals + ["none"]) }
+    for index, cells in culprits {
+      rows.push((if index == 0 { totals } else { List.filled(totals.size, "") }) + cells)
+    }
+  }
+
+  unicode.format_table(rows, [:right, :right, :right, :left, :right, :right, :right])
+}
+
+// Returns a row for each part that has been at fault, the most often first.
+fn blame_rows(parts: [Part], trial: Trial) -> List<List<Text>> {
+  blames = trial.tally.blame
+  worst_first = List
+    .filled_by(parts.size, index => index)
+    .sorted_by(index => -(blames[index].overwritten + blames[index].no_room))
+  var rows = List<List<Text>>()
+  for index in worst_first {
+    part = parts[index]
+    blame = blames[index]
+    lowest = blame.lowest_channel else continue
+    rows.push([
+      "{part.name}/{range_text(0, part.links - 1)}/{range_text(lowest, part.channels - 1)}",
+      blame.overwritten.with_commas(),
+      blame.no_room.with_commas(),
+      blame.sole_cause.with_commas(),
+    ])
+  }
+
+  rows
+}
+
+fn range_text(first: Int, last: Int) -> Text {
+  if first == last { "{first}" } else { "{first}-{last}" }
 }
