@@ -33,3 +33,20 @@ pub simd fn Source.fill(self, first_tick: Int, channels: Size, edit rows: [u16])
     }
   }
 }
+
+// Whether rows has the samples that `fill` would put there.
+pub simd fn Source.matches(self, first_tick: Int, channels: Size, rows: [u16]) -> Bool {
+  require channels > 0, rows.size % channels == 0
+
+  var wrong_bits = u16(0)
+  for index in 0..rows.size / channels {
+    ramp = @ramp(first_tick + index)
+    var level = ramp.start
+    for cell in rows[index * channels..(index + 1) * channels] {
+      wrong_bits |= cell ^ (level >> ramp.shift)
+      level = level +% ramp.step
+    }
+  }
+
+  wrong_bits == 0
+}
