@@ -27,7 +27,14 @@ data Link {
   bits_sent: Int,  // of the first sample in the queue
 }
 
-data Model { parts: List<Part>, depth: Int, now: Int, links: List<Link>, lost: List<Sample> }
+data Model {
+  parts: List<Part>,
+  depth: Int,
+  now: Int,
+  links: List<Link>,
+  lost: List<Sample>,
+  samples_sent: Int,
+}
 
 fn Model.new(parts: [Part], depth: Int) -> Model {
   // It's tick 0, and the rings have been recording since long before.
@@ -41,7 +48,7 @@ fn Model.new(parts: [Part], depth: Int) -> Model {
     }
   }
 
-  Model { parts, depth, now: 0, links, lost: [] }
+  Model { parts, depth, now: 0, links, lost: [], samples_sent: 0 }
 }
 
 // Finishes this tick by sending, and begins the next by recording.
@@ -54,6 +61,7 @@ fn Model.step(edit self) {
       if link.bits_sent < part.bits { continue }
       link.bits_sent = 0
       sample = link.queue.remove(0)
+      @samples_sent += 1
       cell = link.rings[sample.channel.channel][sample.tick.floor_mod(@depth)]
       if cell.tick != sample.tick { @lost.push(sample) }
     }
@@ -103,14 +111,14 @@ fn Model.offer(edit self, trigger: Trigger) -> Outcome {
 
 pub data World { parts: List<Part>, depth: Int, triggers: List<Trigger> }
 
-pub data Run { outcomes: List<Outcome> }
+pub data Run { outcomes: List<Outcome>, samples_sent: Int }
 
 pub fn run(world: World) -> Run {
   var model = Model.new(world.parts, world.depth), outcomes = List<Outcome>()
   for trigger in world.triggers { outcomes.push(model.offer(trigger)) }
   model.drain()
   expect model.lost == []
-  Run { outcomes }
+  Run { outcomes, samples_sent: model.samples_sent }
 }
 
 // Returns a small, crowded world. Its triggers overlap, tie, repeat and come out of order, and now

@@ -1,0 +1,67 @@
+import ./model
+import ./signal { Source }
+
+// The event that a collision should have, from the spec's words.
+fn expected_event(parts: [Part], collision: Int) -> Event {
+  var samples = List<u16>(), link = 0
+  for part in parts {
+    for _ in 0..part.links {
+      for tick in collision - part.before..=collision + part.after {
+        for channel in 0..part.channels {
+          samples.push(Source { link, bits: part.bits }.sample(tick, channel))
+        }
+      }
+
+      link += 1
+    }
+  }
+
+  Event { collision, samples }
+}
+
+test "each accepted trigger gets its whole window, and no sample is sent twice" (seed: Int) {
+  world = model.random_world(seed)
+  modeled = model.run(world)
+  var expected = List<Event>()
+  for number, outcome in modeled.outcomes {
+    collision = world.triggers[number].collision
+    if outcome.is_accepted() { expected.push(expected_event(world.parts, collision)) }
+  }
+
+  for batch_size in [1, 3, 100] {
+    var events = List<Event>()
+    traffic = run_in_batches(world.parts, world.depth, world.triggers, batch_size, built => {
+      events.push(built)
+    })
+
+    expect events == expected
+    expect traffic == Traffic {
+      events: expected.size,
+      samples_in_events: expected.sum(each => each.samples.size),
+      samples_sent: modeled.samples_sent,
+    }
+  }
+}
+
+fn traffic_of(part: Part, depth: Depth, times: [(Int, Int)]) -> Traffic {
+  offered = times.map(((collision, decision)) => Trigger { collision, decision })
+  run([part], depth, offered, _ => {})
+}
+
+const single = Part { name: "a", links: 1, channels: 1, bits: 16, rate: 16, before: 2, after: 2 }
+
+test "a late trigger between two others shares samples with both" {
+  expect traffic_of(single, 30, [(10, 12), (16, 18), (13, 30), (13, 30)])
+    == Traffic { events: 4, samples_in_events: 20, samples_sent: 11 }
+}
+
+test "a window can fill its ring, at the first tick and the last" {
+  last = 1_000_000_000_000_000_000
+  expect traffic_of(single, 5, [(0, 2), (1, 3), (last - 2, last)])
+    == Traffic { events: 3, samples_in_events: 15, samples_sent: 11 }
+}
+
+test "a window that's longer than the rings gives no events" {
+  expect traffic_of(Part { ..single, before: 100_000_000 }, 5, [(0, 2)])
+    == Traffic { events: 0, samples_in_events: 0, samples_sent: 0 }
+}
