@@ -2,6 +2,7 @@
 import cli
 import io
 import system
+import ./builder
 import ./detector { Part, Ticks }
 import ./gate { Depth, Gate }
 import ./input
@@ -24,8 +25,16 @@ data Options {
 type Depths = List<Depth> where it.size > 0
 
 type Command =
-  | sweep(depths: Depths)  // report the collisions missed at each buffer depth, in samples
-  | trace(depth: Depth)    // list each trigger's verdict, as CSV
+  // report the collisions missed at each buffer depth, in samples
+  | sweep(depths: Depths, SweepOptions)
+  | trace(depth: Depth)   // list each trigger's verdict, as CSV
+  | events(depth: Depth)  // list the samples of each accepted event, as CSV
+
+data SweepOptions {
+  timing_only: Bool,  // find the same misses much sooner, without moving any samples
+}
+
+SweepOptions is cli.Cli
 
 Options is cli.Cli {
   command as "COMMAND",
@@ -89,8 +98,8 @@ fn read_triggers(options: Options, min_delay: Ticks) -> List<Trigger> {
   triggers.generate(beam)
 }
 
-fn print_sweep(parts: [Part], depths: [Depth], offered: [Trigger]) {
-  trials = sweep.run(parts, depths, offered)
+fn print_sweep(parts: [Part], depths: [Depth], offered: [Trigger], timing_only: Bool) {
+  trials = sweep.run(parts, depths, offered, timing_only)
   io.with_stdout(add => add(report.sweep_text(parts, trials, offered.size)))
 }
 
@@ -104,12 +113,20 @@ fn print_trace(parts: [Part], depth: Depth, offered: [Trigger]) {
   })
 }
 
+fn print_events(parts: [Part], depth: Depth, offered: [Trigger]) {
+  io.with_stdout(add => {
+    add(report.events_header)
+    _ = builder.run(parts, depth, offered, event => report.write_event(parts, event, add))
+  })
+}
+
 fn run(options: Options) {
   parts = read_detector(options)
   offered = read_triggers(options, detector.min_delay(parts))
   match options.command {
-    :sweep(depths) => print_sweep(parts, depths, offered)
+    :sweep(depths, how) => print_sweep(parts, depths, offered, how.timing_only)
     :trace(depth) => print_trace(parts, depth, offered)
+    :events(depth) => print_events(parts, depth, offered)
   }
 }
 

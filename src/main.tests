@@ -1,5 +1,6 @@
 // These tests run the real main on a simulated machine.
 import server/scenarios { CommandResult, run_command, start_command }
+import ./signal { Source }
 
 const files = [
   ("small", "fast 2 1 8 8 0 0\nslow 1 2 8 8 1 1\n"),
@@ -41,7 +42,7 @@ test "a trace names a buffer for each refusal" with scenarios {
 test "a sweep gives the fraction missed and the channels responsible" with scenarios {
   // The hardest trigger is the one at 47. Its last sample, from tick 41, leaves in tick 52.
   with_tool(() => {
-    expect run_command("sweep 7 9 11 12 {small_run}") == printed("""
+    expect run_command("sweep 7 9 11 12 --timing-only {small_run}") == printed("""
       4 channels on 3 links, 6 collisions
 
       depth  missed  fraction  channels responsible  overwritten  no room  sole cause
@@ -51,6 +52,41 @@ test "a sweep gives the fraction missed and the channels responsible" with scena
          11       1  16.6667%  slow/0/1                        0        1           1
          12       0   0.0000%  none
       """)
+  })
+}
+
+test "a full sweep adds what was sent, in which shared samples count once" with scenarios {
+  // An event has 8 samples, and the first two events share 4.
+  with_tool(() => {
+    misses = run_command("sweep 7 12 --timing-only {small_run}").stdout
+    expect run_command("sweep 7 12 {small_run}") == printed(
+      misses + """
+
+        depth  events checked  samples in events  samples sent
+            7               3                 24            20
+           12               6                 48            44
+        """
+    )
+  })
+}
+
+test "events lists each accepted window from every channel" with scenarios {
+  var expected = "collision,channel,first_tick,samples"
+  for collision in [10, 11, 50] {
+    for link in 0..2 {
+      sample = Source { link, bits: 8 }.sample(collision, 0)
+      expected.add("\n{collision},fast/{link}/0,{collision},{sample}")
+    }
+
+    for channel in 0..2 {
+      samples =
+        [-1, 0, 1].map(at => "{Source { link: 2, bits: 8 }.sample(collision + at, channel)}")
+      expected.add("\n{collision},slow/0/{channel},{collision - 1},{samples.join(" ")}")
+    }
+  }
+
+  with_tool(() => {
+    expect run_command("events 7 {small_run}") == printed(expected)
   })
 }
 

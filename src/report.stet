@@ -1,6 +1,7 @@
 // The text that the commands print.
 import unicode
 import ./detector { Part }
+import ./event { Event }
 import ./gate { Verdict }
 import ./sweep { Trial }
 import ./triggers { Trigger }
@@ -23,11 +24,30 @@ pub fn trace_line(parts: [Part], trigger: Trigger, verdict: Verdict) -> Text {
   "{trigger.collision},{trigger.decision},{outcome}\n"
 }
 
+pub const events_header = "collision,channel,first_tick,samples\n"
+
+// Passes `add` a line for each channel, with its samples separated by spaces.
+pub fn write_event<E>(parts: [Part], event: Event, add: fn([u8]) fails E) {
+  var line = ""
+  event.each_block(parts, block => {
+    channels = block.part.channels
+    for channel in 0..channels {
+      line.clear()
+      line.add("{event.collision},{channel_name(block.part, block.link, channel)},")
+      line.add("{block.window.start},{block.samples[channel]}")
+      for row in 1..block.window.size() { line.add(" {block.samples[row * channels + channel]}") }
+      line.push('\n')
+      add(line)
+    }
+  })
+}
+
 pub fn sweep_text(parts: [Part], trials: [Trial], collisions: Int) -> Text {
   channels = detector.channel_count(parts).with_noun("channel", "channels")
   links = detector.link_count(parts).with_noun("link", "links")
   "{channels} on {links}, {collisions.with_noun("collision", "collisions")}\n\n"
     + miss_table(parts, trials)
+    + traffic_table(trials)
 }
 
 fn miss_table(parts: [Part], trials: [Trial]) -> Text {
@@ -73,4 +93,20 @@ fn blame_rows(parts: [Part], trial: Trial) -> List<List<Text>> {
 
 fn range_text(first: Int, last: Int) -> Text {
   if first == last { "{first}" } else { "{first}-{last}" }
+}
+
+// Returns nothing if no samples were moved.
+fn traffic_table(trials: [Trial]) -> Text {
+  var rows: List<List<Text>> = [["depth", "events checked", "samples in events", "samples sent"]]
+  for trial in trials {
+    traffic = trial.traffic else return ""
+    rows.push([
+      "{trial.depth}",
+      traffic.events.with_commas(),
+      traffic.samples_in_events.with_commas(),
+      traffic.samples_sent.with_commas(),
+    ])
+  }
+
+  "\n" + unicode.format_table(rows, [:right, :right, :right, :right])
 }

@@ -25,11 +25,12 @@ fn blame_in(outcomes: [model.Outcome], part: Int) -> Blame {
 test "each depth's counts and blame are the model's" (seed: Int) {
   world = model.random_world(seed)
   depths: List<Depth> = [world.depth + 5, world.depth]
-  trials = run(world.parts, depths, world.triggers)
+  trials = run(world.parts, depths, world.triggers, timing_only: false)
   expect trials.map(trial => trial.depth) == depths
   for trial in trials {
     outcomes = model.run(model.World { ..world, depth: trial.depth }).outcomes
     expect trial.tally.kept == outcomes.count(outcome => outcome.is_accepted())
+    expect trial.traffic?.events == trial.tally.kept
     expect trial.tally.missed == outcomes.size - trial.tally.kept
     expect trial.tally.blame == List.filled_by(world.parts.size, part => blame_in(outcomes, part))
   }
@@ -40,6 +41,6 @@ test "each depth's counts and blame are the model's" (seed: Int) {
 test "a ring that holds one event misses what dead-time theory predicts" {
   part = Part { name: "a", links: 1, channels: 100, bits: 1, rate: 1, before: 0, after: 0 }
   beam = Beam { collisions: 50_000, spacing: 396.0, latency: 10, jitter: 0, seed: 1 }
-  missed = run([part], [110], triggers.generate(beam))[0].tally.missed
+  missed = run([part], [110], triggers.generate(beam), timing_only: true)[0].tally.missed
   expect (missed - 10_000).abs() < 400  // This is over four standard deviations.
 }
