@@ -10,7 +10,9 @@ import ./link { Link }
 import ./triggers { Trigger }
 import ./windows
 
+// A batch is as large as both of these allow, but has at least one event.
 const samples_per_batch = 1 << 22
+const events_per_batch = 4096
 
 pub data Traffic {
   events: Int,
@@ -25,7 +27,7 @@ pub fn run<E>(
   offered: [Trigger],
   visit: fn(Event) fails E,
 ) -> Traffic {
-  batch_size = max(samples_per_batch / event.sample_count(parts), 1)
+  batch_size = (samples_per_batch / event.sample_count(parts)).clamp(1, events_per_batch)
   run_in_batches(parts, depth, offered, batch_size, visit)
 }
 

@@ -1,4 +1,5 @@
 // Which ticks a collision's window covers, and which of them no other event has asked for.
+import sorted { SortedMap }
 import ./detector { Part }
 import ./triggers { Tick }
 
@@ -25,20 +26,18 @@ pub fn unshared(part: Part, collision: Tick, neighbors: Neighbors) -> Span {
   Span { start, end: max(start, end) }
 }
 
-// The collisions that have been accepted.
-pub type Accepted { pub readonly ticks: List<Tick> }
+// The collisions that have been accepted. Jitter can put a new one far from the end, which in a
+// sorted list would make a run take quadratic time.
+pub type Accepted { ticks: SortedMap<Int, ()> }
 
-pub fn Accepted.new() -> Accepted { Accepted { ticks: [] } }
+pub fn Accepted.new() -> Accepted { Accepted { ticks: SortedMap.new() } }
 
 pub fn Accepted.neighbors(self, collision: Tick) -> Neighbors {
-  at = @position(collision)
-  Neighbors { earlier: @ticks.get(at - 1), later: @ticks.get(at) }
+  latest = @ticks.last()?.key else return Neighbors { earlier: none, later: none }
+  if latest <= collision { return Neighbors { earlier: latest, later: none } }
+  var below = @ticks.iter().at_most(collision).descending()
+  var above = @ticks.iter().greater_than(collision)
+  Neighbors { earlier: below.next()?.key, later: above.next()?.key }
 }
 
-pub fn Accepted.add(edit self, collision: Tick) { @ticks.insert(@position(collision), collision) }
-
-fn Accepted.position(self, collision: Tick) -> Int {
-  // Most triggers come in the order of their collisions.
-  if @ticks.is_empty() or @ticks[@ticks.size - 1] <= collision { return @ticks.size }
-  @ticks.partition_point(tick => tick <= collision)
-}
+pub fn Accepted.add(edit self, collision: Tick) { _ = @ticks.put(collision, ()) }
