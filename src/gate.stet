@@ -8,7 +8,7 @@
 // A link sends samples in the order they were pinned. Within a trigger, that's the oldest tick
 // first, and within a tick, the lowest channel first. A later trigger can't delay them, so it's
 // known at once whether each will be gone before its ring comes round to it.
-import ./detector { Part, max_ticks }
+import ./detector { Part, Rate, Ticks, max_ticks }
 import ./triggers { Tick, Trigger }
 import ./windows { Accepted, Neighbors, Span }
 
@@ -30,18 +30,53 @@ pub type Verdict = accepted(Order) | refused(List<Fault>)
 pub type Gate {
   parts: List<Part>,
   depth: Depth,
+  min_delay: Ticks,
   accepted: Accepted,
   clock: Tick,          // when the last accepted trigger was decided
   backlogs: List<Int>,  // for each part, the pinned bits that each of its links had to send then
 }
+  claim @backlogs.size == @parts.size
+  claim every part in @parts { part.after <= @min_delay }
+  // No link ever owes more than it can send in one turn of the rings.
+  claim every index, part in @parts { 0 <= @backlogs[index] <= @depth * part.rate }
 
 pub fn Gate.new(parts: [Part], depth: Depth) -> Gate {
-  Gate { parts, depth, accepted: Accepted.new(), clock: 0, backlogs: List.filled(parts.size, 0) }
+  claim every collision: Tick { not result.accepted.has(collision) }
+  claim result.parts == parts and result.depth == depth and result.backlogs.all(bits => bits == 0)
+
+  Gate {
+    parts,
+    depth,
+    min_delay: detector.min_delay(parts),
+    accepted: Accepted.new(),
+    clock: 0,
+    backlogs: List.filled(parts.size, 0),
+  }
 }
 
-// Triggers have to come in the order of their decisions.
+// Triggers have to come in the order of their decisions, and after their windows are stored.
+fn Gate.is_in_turn(self, trigger: Trigger) -> Bool {
+  trigger.decision >= @clock and trigger.decision >= trigger.collision + @min_delay
+}
+
 pub fn Gate.decide(edit self, trigger: Trigger) -> Verdict {
-  require trigger.decision >= @clock
+  require @is_in_turn(trigger)
+  spec request = Order { trigger, neighbors: (old self).accepted.neighbors(trigger.collision) }
+
+  // A trigger is accepted exactly when every channel can deliver its whole window.
+  claim (result is :accepted(_))
+    == every index in 0..@parts.size { (old self).can_deliver(index, request) }
+
+  // Either every part pins it, or nothing changes.
+  claim match result {
+    :accepted(given) => given == request and @has_pinned(old self, request)
+    :refused(_) => identical(self, old self)
+  }
+
+  // A refusal names a buffer, and all that it says is true.
+  claim if result is :refused(named) {
+    named.size > 0 and every fault in named { (old self).is_true(fault, request) }
+  }
 
   order = Order { trigger, neighbors: @accepted.neighbors(trigger.collision) }
   var faults = List<Fault>()
@@ -55,6 +90,10 @@ pub fn Gate.decide(edit self, trigger: Trigger) -> Verdict {
 }
 
 fn Gate.find_fault(self, index: Size, order: Order) -> Fault? {
+  require index < @parts.size, @is_in_turn(order.trigger)
+  claim (result is none) == @can_deliver(index, order)
+  claim if result is some(fault) { fault.part == index and @is_true(fault, order) }
+
   part = @parts[index]
   now = order.trigger.decision
   oldest = windows.window(part, order.trigger.collision).start
@@ -68,25 +107,141 @@ fn Gate.find_fault(self, index: Size, order: Order) -> Fault? {
   // If a link is slower than its channels, it falls further behind with each tick that it sends,
   // and the last is in the most danger. Otherwise the first is.
   tick = if part.row_bits() > part.rate { span.end - 1 } else { span.start }
-  bits_ahead = @backlog_at(index, now) + (tick - span.start) * part.row_bits()
+  backlog = backlog_after(@backlogs[index], part.rate, now - @clock, @depth)
+  bits_ahead = backlog + (tick - span.start) * part.row_bits()
   spare_bits = (tick + @depth - now) * part.rate - bits_ahead
   if spare_bits >= part.row_bits() { return none }
-  Fault { part: index, cause: :no_room, channel: max(spare_bits, 0) / part.bits, tick }
+  channel = max(spare_bits, 0) / part.bits
+  prove every lower in 0..channel { @is_never_late(index, order, lower) } by {
+    prove not @is_late(index, order, tick, lower)
+    worst_tick_decides(self, index, order, tick, lower)
+  }
+
+  Fault { part: index, cause: :no_room, channel, tick }
 }
 
 fn Gate.pin(edit self, order: Order) {
+  require @is_in_turn(order.trigger)
+  proved require every index in 0..@parts.size { @can_deliver(index, order) }
+  claim @has_pinned(old self, order)
+
   now = order.trigger.decision
+  spec before = self
   for index, part in @parts {
+    invariant @backlogs.size == @parts.size
+    invariant every i in 0..@parts.size {
+      @backlogs[i] == if i < index { before.bits_with(i, order) } else { before.backlogs[i] }
+    }
+
+    invariant every i in 0..@parts.size { 0 <= @backlogs[i] <= @depth * @parts[i].rate }
+
+    proof fragment_fits(before, index, order)
+
     span = windows.unshared(part, order.trigger.collision, order.neighbors)
-    @backlogs[index] = @backlog_at(index, now) + span.size() * part.row_bits()
+    backlog = backlog_after(@backlogs[index], part.rate, now - @clock, @depth)
+    @backlogs[index] = backlog + span.size() * part.row_bits()
   }
 
   @clock = now
   @accepted.add(order.trigger.collision)
 }
 
-fn Gate.backlog_at(self, index: Size, now: Tick) -> Int {
-  // Whatever was pinned is gone within `depth` ticks. Multiplying a longer time could overflow.
-  if now - @clock >= @depth { return 0 }
+// What's left of a link's backlog once it has been sending for some ticks.
+fn backlog_after(bits: Int, rate: Rate, ticks: Int, depth: Depth) -> Int {
+  proved require 0 <= bits <= depth * rate, ticks >= 0
+  claim result == max(bits - ticks * rate, 0)
+
+  if ticks >= depth { return 0 }  // Multiplying a longer time could overflow.
+  max(bits - ticks * rate, 0)
+}
+
+// The rest of this file defines the terms of the claims above, one sample at a time.
+
+// What each of a part's links still has to send as a tick begins.
+spec fn Gate.queued_bits(self, index: Int, now: Int) -> Int {
   max(@backlogs[index] - (now - @clock) * @parts[index].rate, 0)
+}
+
+spec fn Gate.fragment(self, index: Int, order: Order) -> Span {
+  windows.unshared(@parts[index], order.trigger.collision, order.neighbors)
+}
+
+spec fn Gate.is_overwritten(self, tick: Int, now: Int) -> Bool { tick + @depth <= now }
+
+// Whether a sample of the fragment would still be waiting when its ring came round to it.
+spec fn Gate.is_late(self, index: Int, order: Order, tick: Int, channel: Int) -> Bool {
+  part = @parts[index]
+  now = order.trigger.decision
+  place_in_line = (tick - @fragment(index, order).start) * part.channels + channel + 1
+  @queued_bits(index, now) + place_in_line * part.bits > (tick + @depth - now) * part.rate
+}
+
+spec fn Gate.is_never_late(self, index: Int, order: Order, channel: Int) -> Bool {
+  span = @fragment(index, order)
+  every tick in span.start..span.end { not @is_late(index, order, tick, channel) }
+}
+
+spec fn Gate.can_deliver(self, index: Int, order: Order) -> Bool {
+  part = @parts[index]
+  not @is_overwritten(order.trigger.collision - part.before, order.trigger.decision)
+    and every channel in 0..part.channels { @is_never_late(index, order, channel) }
+}
+
+spec fn Gate.is_true(self, fault: Fault, order: Order) -> Bool {
+  if fault.part >= @parts.size { return false }
+  part = @parts[fault.part]
+  span = @fragment(fault.part, order)
+  fault.channel < part.channels
+    and windows.is_in_window(part, order.trigger.collision, fault.tick)
+    and match fault.cause {
+      :overwritten => fault.channel == 0 and @is_overwritten(fault.tick, order.trigger.decision)
+      :no_room => span.start <= fault.tick < span.end
+        and (every channel in fault.channel..part.channels {
+          @is_late(fault.part, order, fault.tick, channel)
+        })
+        and (every channel in 0..fault.channel { @is_never_late(fault.part, order, channel) })
+    }
+}
+
+// Whether this gate is `before`, with the order's fragment added to every link's queue.
+spec fn Gate.has_pinned(self, before: Gate, order: Order) -> Bool {
+  now = order.trigger.decision
+  @parts == before.parts
+    and @depth == before.depth
+    and @clock == now
+    and (every collision: Tick {
+      @accepted.has(collision)
+        == (before.accepted.has(collision) or collision == order.trigger.collision)
+    })
+    and every index in 0..@parts.size { @backlogs[index] == before.bits_with(index, order) }
+}
+
+spec fn Gate.bits_with(self, index: Int, order: Order) -> Int {
+  part = @parts[index]
+  span = @fragment(index, order)
+  @queued_bits(index, order.trigger.decision) + (span.end - span.start) * part.channels * part.bits
+}
+
+proof fn worst_tick_decides(gate: Gate, index: Size, order: Order, tick: Int, channel: Int) {
+  require index < gate.parts.size
+
+  spec part = gate.parts[index]
+  spec span = gate.fragment(index, order)
+
+  require tick == if part.channels * part.bits > part.rate { span.end - 1 } else { span.start }
+  require not gate.is_late(index, order, tick, channel)
+
+  claim gate.is_never_late(index, order, channel)
+}
+
+// If the fragment's last sample is on time, the whole queue is gone within a turn of the rings.
+proof fn fragment_fits(gate: Gate, index: Size, order: Order) {
+  require index < gate.parts.size, gate.is_in_turn(order.trigger), gate.can_deliver(index, order)
+  claim 0 <= gate.bits_with(index, order) <= gate.depth * gate.parts[index].rate
+
+  span = gate.fragment(index, order)
+  if span.start < span.end {
+    prove gate.is_never_late(index, order, gate.parts[index].channels - 1)
+    prove not gate.is_late(index, order, span.end - 1, gate.parts[index].channels - 1)
+  }
 }

@@ -68,7 +68,7 @@ pub spec fn Accepted.are_nearest(self, neighbors: Neighbors, collision: Int) -> 
     }
 }
 
-spec fn is_in_window(part: Part, collision: Int, tick: Int) -> Bool {
+pub spec fn is_in_window(part: Part, collision: Int, tick: Int) -> Bool {
   collision - part.before <= tick <= collision + part.after
 }
 
