@@ -25,6 +25,8 @@ pub fn run(parts: [Part], depths: [Depth], offered: [Trigger], timing_only: Bool
 }
 
 fn count_verdicts(parts: [Part], depth: Depth, offered: [Trigger]) -> Tally {
+  claim result.kept + result.missed == offered.size
+
   var decider = Gate.new(parts, depth), counts = Tally.new(parts.size)
   for trigger in offered { counts.add(decider.decide(trigger)) }
   counts

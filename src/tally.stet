@@ -16,6 +16,9 @@ pub fn Tally.new(part_count: Size) -> Tally {
 }
 
 pub fn Tally.add(edit self, verdict: Verdict) {
+  claim @kept == old @kept + Int(verdict is :accepted(_))
+  claim @missed == old @missed + Int(verdict is :refused(_))
+
   match verdict {
     :accepted(_) => @kept += 1
     :refused(faults) => {
