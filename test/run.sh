@@ -1,10 +1,22 @@
 #!/bin/sh
-# Tests the output and exit codes of the built program, $PROGRAM. It runs in an empty folder.
+# Tests the exit codes of the built program, $PROGRAM. It runs in an empty folder.
 set -eu
 
-"$PROGRAM" --help | grep -q usage
+expect_exit() {
+  expected=$1
+  shift
+  code=0
+  "$PROGRAM" "$@" 2> err || code=$?
+  [ "$code" = "$expected" ] || { echo "$*: exited with $code: $(cat err)" >&2; exit 1; }
+}
 
-code=0
-"$PROGRAM" trace 7 --detector missing 2> err || code=$?
-[ "$code" = 2 ]
+expect_exit 0 --help > out
+grep -q usage out
+
+expect_exit 2 trace 7 --detector missing
 grep -q 'no such file or folder' err
+
+if [ -w /dev/full ]; then
+  expect_exit 3 trace 256 > /dev/full
+  grep -q 'the output is incomplete' err
+fi
