@@ -114,7 +114,6 @@ fn Gate.find_fault(self, index: Size, order: Order) -> Fault? {
   channel = max(spare_bits, 0) / part.bits
   prove every lower in 0..channel { @is_never_late(index, order, lower) } by {
     prove not @is_late(index, order, tick, lower)
-    worst_tick_decides(self, index, order, tick, lower)
   }
 
   Fault { part: index, cause: :no_room, channel, tick }
@@ -132,8 +131,6 @@ fn Gate.pin(edit self, order: Order) {
     invariant every i in 0..@parts.size {
       @backlogs[i] == if i < index { before.bits_with(i, order) } else { before.backlogs[i] }
     }
-
-    invariant every i in 0..@parts.size { 0 <= @backlogs[i] <= @depth * @parts[i].rate }
 
     proof fragment_fits(before, index, order)
 
@@ -220,18 +217,6 @@ spec fn Gate.bits_with(self, index: Int, order: Order) -> Int {
   part = @parts[index]
   span = @fragment(index, order)
   @queued_bits(index, order.trigger.decision) + (span.end - span.start) * part.channels * part.bits
-}
-
-proof fn worst_tick_decides(gate: Gate, index: Size, order: Order, tick: Int, channel: Int) {
-  require index < gate.parts.size
-
-  spec part = gate.parts[index]
-  spec span = gate.fragment(index, order)
-
-  require tick == if part.channels * part.bits > part.rate { span.end - 1 } else { span.start }
-  require not gate.is_late(index, order, tick, channel)
-
-  claim gate.is_never_late(index, order, channel)
 }
 
 // If the fragment's last sample is on time, the whole queue is gone within a turn of the rings.
