@@ -13,3 +13,15 @@
 4. A pinned sample is never overwritten before it has been sent.
 5. A sample that several events share is sent only once.
 6. Every collision is counted once, as kept or missed, and every depth is tried on the same collisions.
+
+## Other rules
+- In each tick, the channels record, then triggers are decided, and then the links send. So a sample of tick t has to be gone by the end of tick t + depth - 1.
+- A link sends triggers in the order they were accepted, and each one's oldest tick first, from its lowest channel up. So a link's highest channels are the first to lack room. An idle link saves nothing up.
+- A window with an overwritten sample is refused, even if that sample was already sent for another event.
+- A part that has overwritten a window is counted under `overwritten` alone, even if it also lacked room.
+- A trace names link 0 of the first part that's at fault, since a part's links all behave alike, and the lowest channel that's at fault. A sweep counts every part that's at fault.
+- A decision that comes before the last sample of any part's window is bad input, and not a refusal.
+- Triggers are handled in the order of their decisions, and ties in the order of the file, or of the collisions if they're random. A file may repeat a collision, which then makes two events.
+- At most one random collision falls in a tick.
+- A run starts with idle links and rings that have long been recording, so a window can begin before tick 0.
+- A sample has 1 to 16 bits. To keep the arithmetic within 64 bits, a detector has at most a million channels, a link sends at most 10^9 bits a tick, and a depth, a latency, a jitter or either side of a window is at most 10^8 ticks. A file's ticks go up to 10^18, and a random run has at most 10^9 collisions, at a spacing of up to 10^7.
