@@ -29,6 +29,8 @@ pub const events_header = "collision,channel,first_tick,samples\n"
 // Passes `add` a line for each channel, with its samples separated by spaces.
 pub fn write_event<E>(parts: [Part], event: Event, add: fn([u8]) fails E) {
   var line = ""
+
+  // allow(slow-guard): checking the event's size loops over the parts, once for each event.
   event.each_block(parts, block => {
     channels = block.part.channels
     for channel in 0..channels {
