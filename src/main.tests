@@ -103,6 +103,18 @@ test "the options for random triggers are used" with scenarios {
   })
 }
 
+test "the defaults are those that --help gives" with scenarios {
+  with_tool(() => {
+    help = run_command("--help").stdout.words().list().join(" ")
+    for default in [20_000, 400, 100, 20, 1] { expect help.contains("(default: {default})") }
+    given = "--spacing 400 --latency 100 --jitter 20 --seed 1"
+    expect run_command("trace 208 --collisions 50")
+      == run_command("trace 208 --collisions 50 {given}")
+    expect run_command("sweep 1 --timing-only").stdout
+      .starts_with("4,096 channels on 43 links, 20,000 collisions\n")
+  })
+}
+
 test "a bad file is refused" with scenarios {
   with_tool(() => {
     expect run_command("trace 7 --detector x") == refused("x: no such file or folder")
