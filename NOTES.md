@@ -20,6 +20,7 @@
 - A window with an overwritten sample is refused, even if that sample was already sent for another event.
 - A part that has overwritten a window is counted under `overwritten` alone, even if it also lacked room.
 - A trace names link 0 of the first part that's at fault, since a part's links all behave alike, and the lowest channel that's at fault. A sweep counts every part that's at fault.
+- A sweep lists first the part that was at fault most often, for either cause. Ties are in the detector's order.
 - A decision that comes before the last sample of any part's window is bad input, and not a refusal.
 - Triggers are handled in the order of their decisions, and ties in the order of the file, or of the collisions if they're random. A file may repeat a collision, which then makes two events.
 - At most one random collision falls in a tick.

@@ -1,5 +1,6 @@
 // These tests run the real main on a simulated machine.
-import server/scenarios { CommandResult, run_command, start_command }
+import server/scenarios { CommandResult, run_command, start_command, write_file }
+import ./model { Outcome, World }
 import ./signal { Source }
 
 const files = [
@@ -39,6 +40,17 @@ test "a trace names a buffer for each refusal" with scenarios {
   })
 }
 
+test "a trace names the lowest channel that lacks room" with scenarios {
+  // Tick 11's sample would leave in tick 15 for channel 0, and in tick 16 for channel 1.
+  with_tool(() => {
+    write_file("one", "10 11\n")
+    for (depth, buffer) in [(4, "slow/0/0"), (5, "slow/0/1")] {
+      expect run_command("trace {depth} --detector small --triggers one")
+        == printed("collision,decision,verdict,buffer,sample\n10,11,no_room,{buffer},11")
+    }
+  })
+}
+
 test "a sweep gives the fraction missed and the channels responsible" with scenarios {
   // The hardest trigger is the one at 47. Its last sample, from tick 41, leaves in tick 52.
   with_tool(() => {
@@ -51,6 +63,23 @@ test "a sweep gives the fraction missed and the channels responsible" with scena
           9       3  50.0000%  slow/0/0-1                      0        3           3
          11       1  16.6667%  slow/0/1                        0        1           1
          12       0   0.0000%  none
+      """)
+  })
+}
+
+test "blame is ordered by both causes together, and ties by the detector's order" with scenarios {
+  // The triggers come 3, 7 and 9 ticks late. Either cause alone would give another order.
+  with_tool(() => {
+    write_file("parts", "a 1 1 4 1 0 0\nb 1 1 1 9 3 0\nc 1 1 5 1 1 0\nd 1 1 4 1 0 0\n")
+    write_file("times", "20 23\n40 47\n60 69\n")
+    expect run_command("sweep 10 --timing-only --detector parts --triggers times") == printed("""
+      4 channels on 4 links, 3 collisions
+
+      depth  missed   fraction  channels responsible  overwritten  no room  sole cause
+         10       3  100.0000%  c/0/0                           1        2           1
+                                a/0/0                           0        2           0
+                                b/0/0                           2        0           0
+                                d/0/0                           0        2           0
       """)
   })
 }
@@ -163,4 +192,114 @@ test "a reader that goes away ends the tool with 141" with scenarios {
     process.close_output()
     expect process.wait_for_exit(1m) == 141
   })
+}
+
+// Runs a command on a world's detector and triggers, and returns the lines that it prints.
+fn lines_of(command: Str, world: World) -> List<Text> {
+  parts = world.parts.map(part => {
+    "{part.name} {part.links} {part.channels} {part.bits} {part.rate} {part.before} {part.after}\n"
+  })
+
+  write_file("parts", parts.join(""))
+  write_file("times", world.triggers.map(each => "{each.collision} {each.decision}\n").join(""))
+  result = run_command("{command} {world.depth} --detector parts --triggers times")
+  expect result.exit_code == 0 and result.stderr == ""
+  result.stdout.lines().map(line => "{line}")
+}
+
+// A refusal names the lowest channel at fault in the first part, and any sample that it would lose.
+fn true_verdicts(parts: [Part], outcome: Outcome) -> List<Text> {
+  for index, part in parts {
+    failure = outcome.failure_in(index) else continue
+    cause = if failure.is_overwritten { "overwritten" } else { "no_room" }
+    lowest = failure.samples.map(sample => sample.channel.channel).min()
+    return failure.samples
+      .filter(sample => sample.channel.link == 0 and sample.channel.channel == lowest)
+      .map(sample => "{cause},{part.name}/0/{sample.channel.channel},{sample.tick}")
+  }
+
+  ["accepted,,"]
+}
+
+test "a trace names a buffer and a sample that the model loses" (seed: Int) with scenarios {
+  world = model.random_world(seed)
+  outcomes = model.run(world).outcomes
+  with_tool(() => {
+    lines = lines_of("trace", world)
+    expect lines.size == 1 + world.triggers.size
+    for number, trigger in world.triggers {
+      expect true_verdicts(world.parts, outcomes[number])
+        .map(verdict => "{trigger.collision},{trigger.decision},{verdict}")
+        .has(lines[1 + number])
+    }
+  })
+}
+
+fn up_to(first: Int, last: Int) -> Text {
+  if first < last { "{first}-{last}" } else { "{last}" }
+}
+
+// The rows of blame, with single spaces. The most refusals come first, and ties in the file's
+// order.
+fn true_blame(parts: [Part], outcomes: [Outcome]) -> List<Text> {
+  var rows = List<(Int, Int, Text)>()
+  for index, part in parts {
+    failures = outcomes.filter_map(outcome => outcome.failure_in(index))
+    samples = failures.flat_map(failure => failure.samples)
+    lowest = samples.map(sample => sample.channel.channel).min() else continue
+    overwritten = failures.count(failure => failure.is_overwritten)
+    alone = outcomes.count(outcome => {
+      failed = outcome.overwritten + outcome.lost
+      not failed.is_empty() and failed.all(sample => sample.channel.part == index)
+    })
+
+    channels = "{part.name}/{up_to(0, part.links - 1)}/{up_to(lowest, part.channels - 1)}"
+    rows.push(
+      (-failures.size, index, "{channels} {overwritten} {failures.size - overwritten} {alone}")
+    )
+  }
+
+  if rows.is_empty() { ["none"] } else { rows.sorted().map(row => row.2) }
+}
+
+test "a sweep prints the model's misses, blame and traffic" (seed: Int) with scenarios {
+  world = model.random_world(seed)
+  modeled = model.run(world)
+  kept = modeled.outcomes.count(outcome => outcome.is_accepted())
+  missed = world.triggers.size - kept
+  percent = (F64(100 * missed) / F64(world.triggers.size)).to_fixed(4)
+  var blame = true_blame(world.parts, modeled.outcomes)
+  blame[0] = "{world.depth} {missed} {percent}% {blame[0]}"
+  event_size = world.parts.sum(part => part.links * part.channels * (part.before + 1 + part.after))
+  counts = [world.depth, kept, kept * event_size, modeled.samples_sent]
+  with_tool(() => {
+    lines = lines_of("sweep", world).map(line => line.words().list().join(" "))
+    expect lines[3..lines.size - 3] == blame
+    expect lines.last() == counts.map(count => count.with_commas()).join(" ")
+  })
+}
+
+test "events prints the window of each trigger that the model accepts" (seed: Int) with scenarios {
+  world = model.random_world(seed)
+  var expected: List<Text> = ["collision,channel,first_tick,samples"]
+  for number, outcome in model.run(world).outcomes {
+    if not outcome.is_accepted() { continue }
+    collision = world.triggers[number].collision
+    var links_before = 0
+    for part in world.parts {
+      first = collision - part.before
+      for link in 0..part.links {
+        source = Source { link: links_before + link, bits: part.bits }
+        for channel in 0..part.channels {
+          size = part.before + 1 + part.after
+          samples = List.filled_by(size, row => "{source.sample(first + row, channel)}").join(" ")
+          expected.push("{collision},{part.name}/{link}/{channel},{first},{samples}")
+        }
+      }
+
+      links_before += part.links
+    }
+  }
+
+  with_tool(() => { expect lines_of("events", world) == expected })
 }

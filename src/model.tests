@@ -16,6 +16,16 @@ pub data Outcome {
 
 pub fn Outcome.is_accepted(self) -> Bool { @overwritten.is_empty() and @lost.is_empty() }
 
+// The samples that a part is at fault for. If it has overwritten any, it's blamed for those alone.
+pub data Failure { is_overwritten: Bool, samples: List<Sample> }
+
+pub fn Outcome.failure_in(self, part: Int) -> Failure? {
+  gone = @overwritten.filter(sample => sample.channel.part == part)
+  if not gone.is_empty() { return Failure { is_overwritten: true, samples: gone } }
+  late = @lost.filter(sample => sample.channel.part == part)
+  if late.is_empty() { none } else { Failure { is_overwritten: false, samples: late } }
+}
+
 // A cell stands for a sample by the tick in which it was recorded.
 data Cell { tick: Int, was_pinned: Bool }
 
