@@ -1,3 +1,5 @@
+import sim
+import tasks
 import ./model
 import ./signal { Source }
 
@@ -64,4 +66,20 @@ test "a window can fill its ring, at the first tick and the last" {
 test "a window that's longer than the rings gives no events" {
   expect traffic_of(Part { ..single, before: 100_000_000 }, 5, [(0, 2)])
     == Traffic { events: 0, samples_in_events: 0, samples_sent: 0 }
+}
+
+// Builds one event from two links. If they're crossed, each delivers the other's samples on time.
+fn build_one(are_crossed: Bool) -> List<Event> {
+  parts = [Part { ..single, links: 2 }]
+  var decider = Gate.new(parts, 30), builder = Builder.new(parts, 30)
+  :accepted(order) = decider.decide(Trigger { collision: 10, decision: 12 }) else return []
+  if are_crossed { builder.lanes.swap(0, 1) }
+  builder.build(parts, [order])
+  builder.events
+}
+
+test "the builder checks each event, and panics if it has the wrong samples" {
+  expect build_one(are_crossed: false) == [expected_event([Part { ..single, links: 2 }], 10)]
+  sim.allow_panics(1)
+  expect tasks.isolated(() => build_one(are_crossed: true)) fails _
 }
