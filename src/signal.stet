@@ -111,3 +111,13 @@ pub spec fn Source.rows(self, start: Int, end: Int, channels: Int) -> [u16] {
 
   if end <= start { [] } else { @rows(start, end - 1, channels) + @row(end - 1, channels) }
 }
+
+// Each tick's row has its own place among the rows.
+pub proof fn row_among_rows(source: Source, start: Int, end: Int, channels: Int, tick: Int) {
+  require channels > 0, start <= tick < end
+  decreases end - start
+  claim source.rows(start, end, channels)[(tick - start) * channels..(tick - start + 1) * channels]
+    == source.row(tick, channels)
+
+  if tick < end - 1 { row_among_rows(source, start, end - 1, channels, tick) }
+}

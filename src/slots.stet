@@ -1,0 +1,39 @@
+// Facts for the proofs about rings and inboxes. Both keep their rows end to end in one list, with
+// tick t in slot t mod depth.
+
+pub spec fn row_in(cells: [u16], channels: Int, slot: Int) -> [u16] {
+  opaque
+  if 0 <= slot * channels <= (slot + 1) * channels <= cells.size {
+    cells[slot * channels..(slot + 1) * channels]
+  } else {
+    []
+  }
+}
+
+// Ticks that are less than a turn apart have different slots.
+pub proof fn slots_differ(tick: Int, other: Int, depth: Int) {
+  require tick < other < tick + depth
+  claim tick.floor_mod(depth) != other.floor_mod(depth)
+}
+
+// Consecutive ticks have consecutive slots, until the last.
+pub proof fn slots_follow(tick: Int, later: Int, depth: Int) {
+  require depth > 0, tick <= later, tick.floor_mod(depth) + later - tick < depth
+  claim later.floor_mod(depth) == tick.floor_mod(depth) + later - tick
+}
+
+// Writing the slots from first up to end leaves any other alone.
+pub proof fn row_is_kept(
+  before: [u16],
+  after: [u16],
+  channels: Int,
+  first: Int,
+  end: Int,
+  slot: Int,
+) {
+  require channels > 0, 0 <= first <= end, end * channels <= before.size, after.size == before.size
+  require after[..first * channels] == before[..first * channels]
+  require after[end * channels..] == before[end * channels..]
+  require not (first <= slot < end)
+  claim row_in(after, channels, slot) == row_in(before, channels, slot)
+}
