@@ -2,43 +2,112 @@
 // event, so an inbox keeps recent rows, and puts each whole window together from those.
 import ./detector { Count }
 import ./gate { Depth }
+import ./slots
 import ./windows { Span }
 
 // It needs no more rows than the rings have. The row that replaces one of a window's is recorded
 // after that window's trigger was accepted, so it arrives in a later fragment.
 pub type Inbox {
-  channels: Count,
+  pub readonly channels: Count,
   ticks: List<Int>,  // the tick that each row holds
   cells: List<u16>,
   pub readonly samples_received: Int,
 }
+  claim @ticks.size > 0 and @cells.size == @ticks.size * @channels
 
 const no_tick = Int.min_value()
 
 pub fn Inbox.new(channels: Count, depth: Depth) -> Inbox {
+  claim result.channels == channels and result.depth() == depth and result.samples_received == 0
+  claim every tick: Int { not result.holds(tick) }
+
   cells = List.filled(depth * channels, u16(0))
   Inbox { channels, ticks: List.filled(depth, no_tick), cells, samples_received: 0 }
 }
 
 pub fn Inbox.receive(edit self, tick: Int, row: [u16]) {
+  claim (@holds(tick) or tick == no_tick) and @row(tick) == row
+  claim @channels == old @channels and @depth() == (old self).depth()
+  claim @samples_received == old @samples_received + row.size
+
+  // No other row is added or changed, and one can only be lost if it's at least a turn away.
+  claim every other: Int {
+    if other != tick and @holds(other) {
+      (old self).holds(other) and @row(other) == (old self).row(other)
+    }
+  }
+
+  claim every other in tick - @depth() + 1..tick + @depth() {
+    if (old self).holds(other) { @holds(other) }
+  } by {
+    if other < tick { slots.slots_differ(other, tick, @depth()) }
+    if other > tick { slots.slots_differ(tick, other, @depth()) }
+  }
+
   slot = tick.floor_mod(@ticks.size)
   if @ticks[slot] == tick { panic("a sample was sent twice") }
   @ticks[slot] = tick
+  spec before = @cells
   @cells[slot * @channels..(slot + 1) * @channels].copy_from(row)
   @samples_received += row.size
+  prove every other in 0..@ticks.size {
+    if other != slot {
+      slots.row_in(@cells, @channels, other) == slots.row_in(before, @channels, other)
+    }
+  } by {
+    slots.row_is_kept(before, @cells, @channels, slot, slot + 1, other)
+  }
 }
 
 // Appends the window's rows to `out`, oldest first.
 pub fn Inbox.copy_window(self, window: Span, edit out: List<u16>) {
+  claim out == old out + @rows(window.start, window.end)
+
   var tick = window.start
   while tick < window.end {
+    invariant window.start <= tick <= window.end
+    invariant out == old out + @rows(window.start, tick)
+
     slot = tick.floor_mod(@ticks.size)
     count = min(window.end - tick, @ticks.size - slot)
     for index, held in @ticks[slot..slot + count] {
       if held != tick + index { panic("a sample of an accepted window never arrived") }
     }
 
+    proof rows_are_side_by_side(self, window.start, tick, count)
     out.extend(@cells[slot * @channels..(slot + count) * @channels])
     tick += count
+  }
+}
+
+pub spec fn Inbox.depth(self) -> Int { @ticks.size }
+
+pub spec fn Inbox.holds(self, tick: Int) -> Bool {
+  tick != no_tick and @ticks[tick.floor_mod(@ticks.size)] == tick
+}
+
+pub spec fn Inbox.row(self, tick: Int) -> [u16] {
+  slots.row_in(@cells, @channels, tick.floor_mod(@ticks.size))
+}
+
+pub spec fn Inbox.rows(self, start: Int, end: Int) -> [u16] {
+  decreases end - start
+
+  if end <= start { [] } else { @rows(start, end - 1) + @row(end - 1) }
+}
+
+// Until the last slot, the next ticks' rows are one piece of the cells.
+proof fn rows_are_side_by_side(inbox: Inbox, start: Int, tick: Int, count: Int) {
+  spec slot = tick.floor_mod(inbox.depth())
+
+  require start <= tick, count >= 0, slot + count <= inbox.depth()
+  decreases count
+
+  claim inbox.rows(start, tick + count)
+    == inbox.rows(start, tick) + inbox.cells[slot * inbox.channels..(slot + count) * inbox.channels]
+
+  if count > 0 {
+    rows_are_side_by_side(inbox, start, tick, count - 1)
+    slots.slots_follow(tick, tick + count - 1, inbox.depth())
   }
 }
