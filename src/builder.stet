@@ -7,8 +7,9 @@ import ./event { Event }
 import ./gate { Depth, Gate, Order }
 import ./inbox { Inbox }
 import ./link { Link }
-import ./triggers { Trigger }
-import ./windows
+import ./signal { Source }
+import ./triggers { Tick, Trigger }
+import ./windows { Span }
 
 // A batch is as large as both of these allow, but has at least one event.
 const samples_per_batch = 1 << 22
@@ -40,10 +41,18 @@ fn run_in_batches<E>(
 ) -> Traffic {
   var decider = Gate.new(parts, depth), builder = Builder.new(parts, depth)
   var orders = List<Order>(), events = 0, samples_in_events = 0
+  spec var gates: List<Gate> = [decider]
   for index, trigger in offered {
-    if decider.decide(trigger) is :accepted(order) { orders.push(order) }
+    invariant is_history(gates, orders) and identical(gates[orders.size], decider)
+    invariant gates[0].parts == parts and builder.is_in_step(gates[0])
+
+    if decider.decide(trigger) is :accepted(order) {
+      orders.push(order)
+      spec gates = gates + [decider]
+    }
+
     if orders.size < batch_size and index + 1 < offered.size { continue }
-    builder.build(parts, orders)
+    builder.build(parts, orders, proof_only(gates))
     for built in builder.events {
       visit(built)
       events += 1
@@ -51,6 +60,7 @@ fn run_in_batches<E>(
     }
 
     orders.clear()
+    spec gates = [decider]
   }
 
   samples_sent = builder.lanes.sum(lane => lane.inbox.samples_received)
@@ -65,19 +75,97 @@ type Lane {
   blocks: List<u16>,  // this link's block of each event in the batch
 }
 
-fn Lane.read_out(edit self, part: Part, orders: [Order]) {
+fn Lane.read_out(edit self, part: Part, orders: [Order], gates: ProofOnly<List<Gate>>) {
+  proved require is_history(gates, orders), @is_in_step(gates[0]), part == gates[0].parts[@part]
+  claim @is_in_step(gates[orders.size])
+
   @blocks.clear()
-  for order in orders {
-    collision = order.trigger.collision
-    fragment = windows.unshared(part, collision, order.neighbors)
-    @link.send(order.trigger.decision, fragment, (tick, row) => @inbox.receive(tick, row))
-    @inbox.copy_window(windows.window(part, collision), edit @blocks)
+  for index, order in orders {
+    invariant @is_in_step(gates[index]) and part == gates[index].parts[@part]
+
+    proof gate.order_is_sound(gates[index], order, gates[index + 1], @part)
+    @fetch(part, order, proof_only(gates[index]), proof_only(gates[index + 1]))
+    @inbox.copy_window(windows.window(part, order.trigger.collision), edit @blocks)
   }
+}
+
+// Brings the samples of an order's window that the inbox doesn't have yet.
+fn Lane.fetch(
+  edit self,
+  part: Part,
+  order: Order,
+  before: ProofOnly<Gate>,
+  after: ProofOnly<Gate>,
+) {
+  proved require after.follows(before, order), @is_in_step(before), part == before.parts[@part]
+  claim @is_in_step(after)
+  claim @part == old @part and @link.is_wired_like(old @link) and @blocks == old @blocks
+
+  proof gate.order_is_sound(before, order, after, @part)
+  fragment = windows.unshared(part, order.trigger.collision, order.neighbors)
+  transfer(edit @link, edit @inbox, order.trigger.decision, fragment)
+}
+
+fn transfer(edit link: Link, edit inbox: Inbox, now: Tick, fragment: Span) {
+  proved require link.is_in_time(now, fragment), inbox.channels == link.rings.channels
+  proved require every tick in fragment.start..fragment.end {
+    tick + inbox.depth() > now and not inbox.holds(tick)
+  }
+
+  proved require every tick: Int {
+    if inbox.holds(tick) { tick <= now }
+  }
+
+  claim link.is_wired_like(old link)
+  claim link.busy_until()
+    == (old link).begins(now) + (fragment.end - fragment.start) * link.row_bits
+  claim inbox.has_added(old inbox, now, fragment.start, fragment.end)
+
+  spec before = inbox
+  spec var next = fragment.start
+  link.send(now, fragment, (tick, row) => {
+    invariant inbox.has_added(before, now, fragment.start, next)
+
+    prove tick == next
+    prove (old link).is_row_in_time(now, fragment, tick)
+    inbox.receive(tick, row)
+    spec next += 1
+  })
+}
+
+// Whether the lane has sent just what the gate has accepted, and took the time that it reckoned.
+spec fn Lane.is_in_step(self, decider: Gate) -> Bool {
+  if @part >= decider.parts.size { return false }
+  part = decider.parts[@part]
+  @link.serves(part, @link.rings.source.link, decider.depth)
+    and @link.busy_until() == decider.busy_until(@part)
+    and @inbox.channels == part.channels
+    and @inbox.depth() == decider.depth
+    and (every tick: Int {
+      if @inbox.holds(tick) { tick <= decider.clock }
+    })
+    and every tick: Int {
+      if tick + decider.depth > decider.clock {
+        @inbox.holds(tick) == decider.has_asked_for(part, tick)
+      }
+    }
+}
+
+// Whether the gates are those before and after each of the orders.
+spec fn is_history(gates: [Gate], orders: [Order]) -> Bool {
+  gates.size == orders.size + 1
+    and every index, order in orders { gates[index + 1].follows(gates[index], order) }
 }
 
 type Builder { lanes: List<Lane>, events: List<Event> }
 
 fn Builder.new(parts: [Part], depth: Depth) -> Builder {
+  claim every decider: Gate {
+    if decider.is_idle() and decider.parts == parts and decider.depth == depth {
+      result.is_in_step(decider)
+    }
+  }
+
   var lanes = List<Lane>()
   for index, part in parts {
     for _ in 0..part.links {
@@ -94,8 +182,11 @@ fn Builder.new(parts: [Part], depth: Depth) -> Builder {
 }
 
 // Replaces the events with one for each order, and reuses their memory.
-fn Builder.build(edit self, parts: [Part], orders: [Order]) {
-  @lanes.parallel_each((_, edit lane) => lane.read_out(parts[lane.part], orders))
+fn Builder.build(edit self, parts: [Part], orders: [Order], gates: ProofOnly<List<Gate>>) {
+  proved require is_history(gates, orders), @is_in_step(gates[0]), gates[0].parts == parts
+  claim @is_in_step(gates[orders.size])
+
+  @lanes.parallel_each((_, edit lane) => lane.read_out(parts[lane.part], orders, gates))
 
   @events.truncate(orders.size)
   @events.grow_to(orders.size, Event { collision: 0, samples: [] })
@@ -109,4 +200,8 @@ fn Builder.build(edit self, parts: [Part], orders: [Order]) {
 
     if not built.is_exact(parts) { panic("an event doesn't hold exactly its window") }
   })
+}
+
+spec fn Builder.is_in_step(self, decider: Gate) -> Bool {
+  every lane in @lanes { lane.is_in_step(decider) }
 }

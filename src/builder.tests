@@ -74,7 +74,7 @@ fn build_one(are_crossed: Bool) -> List<Event> {
   var decider = Gate.new(parts, 30), builder = Builder.new(parts, 30)
   :accepted(order) = decider.decide(Trigger { collision: 10, decision: 12 }) else return []
   if are_crossed { builder.lanes.swap(0, 1) }
-  builder.build(parts, [order])
+  builder.build(parts, [order], proof_only([]))
   builder.events
 }
 

@@ -28,11 +28,11 @@ pub data Order { trigger: Trigger, neighbors: Neighbors }
 pub type Verdict = accepted(Order) | refused(List<Fault>)
 
 pub type Gate {
-  parts: List<Part>,
-  depth: Depth,
+  pub readonly parts: List<Part>,
+  pub readonly depth: Depth,
   min_delay: Ticks,
   accepted: Accepted,
-  clock: Tick,          // when the last accepted trigger was decided
+  pub readonly clock: Tick,  // when the last accepted trigger was decided
   backlogs: List<Int>,  // for each part, the pinned bits that each of its links had to send then
 }
   claim @backlogs.size == @parts.size
@@ -43,6 +43,7 @@ pub type Gate {
 pub fn Gate.new(parts: [Part], depth: Depth) -> Gate {
   claim every collision: Tick { not result.accepted.has(collision) }
   claim result.parts == parts and result.depth == depth and result.backlogs.all(bits => bits == 0)
+  claim result.is_idle()
 
   Gate {
     parts,
@@ -72,6 +73,8 @@ pub fn Gate.decide(edit self, trigger: Trigger) -> Verdict {
     :accepted(given) => given == request and @has_pinned(old self, request)
     :refused(_) => identical(self, old self)
   }
+
+  claim if result is :accepted(given) { @follows(old self, given) }
 
   // A refusal names a buffer, and all that it says is true.
   claim if result is :refused(named) {
@@ -217,6 +220,73 @@ spec fn Gate.bits_with(self, index: Int, order: Order) -> Int {
   part = @parts[index]
   span = @fragment(index, order)
   @queued_bits(index, order.trigger.decision) + (span.end - span.start) * part.channels * part.bits
+}
+
+// The terms below are for the proofs about the links, which have to keep in step with the gate.
+
+// When a part's links will have sent all that's pinned, in the times that one bit takes.
+pub spec fn Gate.busy_until(self, index: Int) -> Int {
+  require 0 <= index < @parts.size
+
+  @clock * @parts[index].rate + @backlogs[index]
+}
+
+// Whether the window of any accepted trigger has this tick.
+pub spec fn Gate.has_asked_for(self, part: Part, tick: Int) -> Bool {
+  any other: Tick {
+    @accepted.has(other) and windows.is_in_window(part, other, tick)
+  }
+}
+
+pub spec fn Gate.is_idle(self) -> Bool {
+  (every collision: Tick { not @accepted.has(collision) })
+    and every index in 0..@parts.size { @busy_until(index) == 0 }
+}
+
+// Whether this gate is what `before` became by accepting the order.
+pub spec fn Gate.follows(self, before: Gate, order: Order) -> Bool {
+  opaque
+  before.is_in_turn(order.trigger)
+    and order.neighbors == before.accepted.neighbors(order.trigger.collision)
+    and (every index in 0..before.parts.size { before.can_deliver(index, order) })
+    and @has_pinned(before, order)
+}
+
+// What the links of a part can count on when they're given an order.
+pub proof fn order_is_sound(before: Gate, order: Order, after: Gate, index: Size) {
+  require after.follows(before, order), index < before.parts.size
+
+  spec part = before.parts[index]
+  spec now = order.trigger.decision
+  spec window = windows.window(part, order.trigger.collision)
+  spec fragment = windows.unshared(part, order.trigger.collision, order.neighbors)
+  spec row_bits = part.channels * part.bits
+  spec begins = max(before.busy_until(index), now * part.rate)
+  claim after.parts == before.parts and after.depth == before.depth
+  claim before.clock <= now and after.clock == now
+
+  // The whole window is in the rings, and each new row can leave while it's still there.
+  claim now - before.depth < window.start and window.end <= now + 1
+  claim after.busy_until(index) == begins + (fragment.end - fragment.start) * row_bits
+  claim every tick in fragment.start..fragment.end {
+    begins + (tick - fragment.start + 1) * row_bits <= (tick + before.depth) * part.rate
+  } by {
+    prove before.is_never_late(index, order, part.channels - 1)
+    prove not before.is_late(index, order, tick, part.channels - 1)
+  }
+
+  // The fragment is just what no earlier order has asked for.
+  claim every tick: Int {
+    (fragment.start <= tick < fragment.end)
+      == (window.start <= tick < window.end and not before.has_asked_for(part, tick))
+  } by {
+    windows.shared_samples_are_sent_once(before.accepted, part, order.trigger.collision, tick)
+  }
+
+  claim every tick: Int {
+    after.has_asked_for(part, tick)
+      == (before.has_asked_for(part, tick) or window.start <= tick < window.end)
+  }
 }
 
 // If the fragment's last sample is on time, the whole queue is gone within a turn of the rings.

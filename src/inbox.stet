@@ -26,7 +26,10 @@ pub fn Inbox.new(channels: Count, depth: Depth) -> Inbox {
 }
 
 pub fn Inbox.receive(edit self, tick: Int, row: [u16]) {
-  claim (@holds(tick) or tick == no_tick) and @row(tick) == row
+  // No sample arrives twice.
+  proved require not @holds(tick)
+  proved require tick != no_tick, row.size == @channels
+  claim @holds(tick) and @row(tick) == row
   claim @channels == old @channels and @depth() == (old self).depth()
   claim @samples_received == old @samples_received + row.size
 
@@ -61,6 +64,8 @@ pub fn Inbox.receive(edit self, tick: Int, row: [u16]) {
 
 // Appends the window's rows to `out`, oldest first.
 pub fn Inbox.copy_window(self, window: Span, edit out: List<u16>) {
+  // Every sample of the window has arrived, and is still here.
+  proved require every tick in window.start..window.end { @holds(tick) }
   claim out == old out + @rows(window.start, window.end)
 
   var tick = window.start
@@ -94,6 +99,18 @@ pub spec fn Inbox.rows(self, start: Int, end: Int) -> [u16] {
   decreases end - start
 
   if end <= start { [] } else { @rows(start, end - 1) + @row(end - 1) }
+}
+
+// Whether this inbox is `before` with some ticks added, as far as the rings' last turn goes.
+pub spec fn Inbox.has_added(self, before: Inbox, now: Int, start: Int, end: Int) -> Bool {
+  @channels == before.channels
+    and @depth() == before.depth()
+    and (every tick: Int {
+      if @holds(tick) { tick <= now }
+    })
+    and every tick: Int {
+      if tick + @depth() > now { @holds(tick) == (before.holds(tick) or start <= tick < end) }
+    }
 }
 
 // Until the last slot, the next ticks' rows are one piece of the cells.

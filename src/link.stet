@@ -1,6 +1,6 @@
 // A link, which drains its channels' rings at a fixed rate. It keeps its own time and doesn't trust
 // the gate's: if a pinned sample were overwritten before its turn, reading it would panic.
-import ./detector { Part, Rate }
+import ./detector { Part, Rate, max_ticks }
 import ./gate { Depth }
 import ./rings { Rings }
 import ./signal { Source }
@@ -27,6 +27,7 @@ pub fn Link.new(part: Part, number: Size, depth: Depth) -> Link {
 // Sends a fragment, which is the samples that one trigger has pinned, after all earlier ones. Each
 // row is read from the rings in the tick when its last bit leaves, and passed to `deliver`.
 pub fn Link.send(edit self, decision: Tick, fragment: Span, deliver: fn(Int, [u16])) {
+  proved require @is_in_time(decision, fragment)
   spec begins = old @begins(decision)
   claim @busy_until() == begins + (fragment.end - fragment.start) * @row_bits
   claim @is_wired_like(old self)
@@ -37,6 +38,8 @@ pub fn Link.send(edit self, decision: Tick, fragment: Span, deliver: fn(Int, [u1
     invariant @is_wired_like(old self)
 
     @spend_row()
+    prove (old self).is_row_in_time(decision, fragment, tick)
+    prove @now * @rate < (tick + @rings.depth) * @rate
     deliver(tick, @rings.row(tick))
   }
 }
@@ -60,6 +63,16 @@ pub spec fn Link.busy_until(self) -> Int { @now * @rate + @bits_used }
 
 // When it would begin a fragment that's decided in this tick. An idle link saves nothing up.
 pub spec fn Link.begins(self, decision: Int) -> Int { max(@busy_until(), decision * @rate) }
+
+// Whether a row has been recorded, and its last bit would leave before its rings came round to it.
+pub spec fn Link.is_row_in_time(self, decision: Int, fragment: Span, tick: Int) -> Bool {
+  -max_ticks <= tick <= decision
+    and @begins(decision) + (tick - fragment.start + 1) * @row_bits <= (tick + @rings.depth) * @rate
+}
+
+pub spec fn Link.is_in_time(self, decision: Int, fragment: Span) -> Bool {
+  every tick in fragment.start..fragment.end { @is_row_in_time(decision, fragment, tick) }
+}
 
 pub spec fn Link.serves(self, part: Part, number: Int, depth: Int) -> Bool {
   @rings.source.link == number

@@ -60,6 +60,8 @@ pub fn Rings.holds(self, tick: Int) -> Bool {
 }
 
 pub fn Rings.row(self, tick: Int) -> [u16] {
+  // No sample is read once it has been overwritten. That's both proved and checked.
+  proved require @holds(tick)
   require @holds(tick)
   claim result == @source.row(tick, @channels)
 
