@@ -8,6 +8,7 @@ import ./gate { Depth, Gate, Order }
 import ./inbox { Inbox }
 import ./link { Link }
 import ./signal { Source }
+import ./slots
 import ./triggers { Tick, Trigger }
 import ./windows { Span }
 
@@ -77,15 +78,24 @@ type Lane {
 
 fn Lane.read_out(edit self, part: Part, orders: [Order], gates: ProofOnly<List<Gate>>) {
   proved require is_history(gates, orders), @is_in_step(gates[0]), part == gates[0].parts[@part]
-  claim @is_in_step(gates[orders.size])
+  claim @is_in_step(gates[orders.size]) and @part == old @part and @source() == (old self).source()
+
+  // Each order's block has what this link's channels measured in its window.
+  claim has_blocks(@blocks, part, @source(), orders)
 
   @blocks.clear()
   for index, order in orders {
     invariant @is_in_step(gates[index]) and part == gates[index].parts[@part]
+    invariant @part == old @part and @source() == (old self).source()
+    invariant has_blocks(@blocks, part, @source(), orders[..index])
 
     proof gate.order_is_sound(gates[index], order, gates[index + 1], @part)
     @fetch(part, order, proof_only(gates[index]), proof_only(gates[index + 1]))
-    @inbox.copy_window(windows.window(part, order.trigger.collision), edit @blocks)
+    window = windows.window(part, order.trigger.collision)
+    proof inbox.rows_are_true(@inbox, @source(), window.start, window.end)
+    proof block_is_added(@blocks, part, @source(), orders[..index], order)
+    @inbox.copy_window(window, edit @blocks)
+    prove orders[..index + 1] == orders[..index] + [order]
   }
 }
 
@@ -116,15 +126,18 @@ fn transfer(edit link: Link, edit inbox: Inbox, now: Tick, fragment: Span) {
     if inbox.holds(tick) { tick <= now }
   }
 
+  proved require inbox.is_true_to(link.rings.source)
+  claim inbox.is_true_to(link.rings.source)
   claim link.is_wired_like(old link)
   claim link.busy_until()
     == (old link).begins(now) + (fragment.end - fragment.start) * link.row_bits
   claim inbox.has_added(old inbox, now, fragment.start, fragment.end)
 
   spec before = inbox
+  spec source = link.rings.source
   spec var next = fragment.start
   link.send(now, fragment, (tick, row) => {
-    invariant inbox.has_added(before, now, fragment.start, next)
+    invariant inbox.has_added(before, now, fragment.start, next) and inbox.is_true_to(source)
 
     prove tick == next
     prove (old link).is_row_in_time(now, fragment, tick)
@@ -141,6 +154,7 @@ spec fn Lane.is_in_step(self, decider: Gate) -> Bool {
     and @link.busy_until() == decider.busy_until(@part)
     and @inbox.channels == part.channels
     and @inbox.depth() == decider.depth
+    and @inbox.is_true_to(@source())
     and (every tick: Int {
       if @inbox.holds(tick) { tick <= decider.clock }
     })
@@ -149,6 +163,24 @@ spec fn Lane.is_in_step(self, decider: Gate) -> Bool {
         @inbox.holds(tick) == decider.has_asked_for(part, tick)
       }
     }
+}
+
+spec fn Lane.source(self) -> Source { @link.rings.source }
+
+spec fn has_blocks(blocks: [u16], part: Part, source: Source, orders: [Order]) -> Bool {
+  size = (part.before + 1 + part.after) * part.channels
+  blocks.size == orders.size * size and every index, order in orders {
+    slots.row_in(blocks, size, index) == event.exact_block(part, source, order.trigger.collision)
+  }
+}
+
+proof fn block_is_added(blocks: [u16], part: Part, source: Source, orders: [Order], order: Order) {
+  require has_blocks(blocks, part, source, orders)
+
+  spec block = event.exact_block(part, source, order.trigger.collision)
+  claim has_blocks(blocks + block, part, source, orders + [order])
+
+  slots.row_is_appended(blocks, block, orders.size)
 }
 
 // Whether the gates are those before and after each of the orders.

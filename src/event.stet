@@ -49,3 +49,10 @@ pub fn Event.is_exact(self, parts: [Part]) -> Bool {
 
   all_match
 }
+
+// What a link's channels measured in a collision's window.
+pub spec fn exact_block(part: Part, source: Source, collision: Int) -> [u16] {
+  claim result.size == (part.before + 1 + part.after) * part.channels
+
+  source.rows(collision - part.before, collision + part.after + 1, part.channels)
+}

@@ -2,6 +2,7 @@
 // event, so an inbox keeps recent rows, and puts each whole window together from those.
 import ./detector { Count }
 import ./gate { Depth }
+import ./signal { Source }
 import ./slots
 import ./windows { Span }
 
@@ -111,6 +112,21 @@ pub spec fn Inbox.has_added(self, before: Inbox, now: Int, start: Int, end: Int)
     and every tick: Int {
       if tick + @depth() > now { @holds(tick) == (before.holds(tick) or start <= tick < end) }
     }
+}
+
+// Whether every row is what the source measured in its tick.
+pub spec fn Inbox.is_true_to(self, source: Source) -> Bool {
+  every tick: Int {
+    if @holds(tick) { @row(tick) == source.row(tick, @channels) }
+  }
+}
+
+pub proof fn rows_are_true(inbox: Inbox, source: Source, start: Int, end: Int) {
+  require inbox.is_true_to(source), every tick in start..end { inbox.holds(tick) }
+  decreases end - start
+  claim inbox.rows(start, end) == source.rows(start, end, inbox.channels)
+
+  if start < end { rows_are_true(inbox, source, start, end - 1) }
 }
 
 // Until the last slot, the next ticks' rows are one piece of the cells.

@@ -37,3 +37,12 @@ pub proof fn row_is_kept(
   require not (first <= slot < end)
   claim row_in(after, channels, slot) == row_in(before, channels, slot)
 }
+
+// A row that's added at the end gets the next slot, and leaves the others alone.
+pub proof fn row_is_appended(cells: [u16], row: [u16], count: Int) {
+  require row.size > 0, cells.size == count * row.size
+  claim row_in(cells + row, row.size, count) == row
+  claim every slot in 0..count {
+    row_in(cells + row, row.size, slot) == row_in(cells, row.size, slot)
+  }
+}
