@@ -46,6 +46,7 @@ fn run_in_batches<E>(
   for index, trigger in offered {
     invariant is_history(gates, orders) and identical(gates[orders.size], decider)
     invariant gates[0].parts == parts and builder.is_in_step(gates[0])
+    invariant has_every_link(builder.lanes, parts)
 
     if decider.decide(trigger) is :accepted(order) {
       orders.push(order)
@@ -55,7 +56,7 @@ fn run_in_batches<E>(
     if orders.size < batch_size and index + 1 < offered.size { continue }
     builder.build(parts, orders, proof_only(gates))
     for built in builder.events {
-      visit(built)
+      hand_over(parts, built, visit)
       events += 1
       samples_in_events += built.samples.size
     }
@@ -66,6 +67,14 @@ fn run_in_batches<E>(
 
   samples_sent = builder.lanes.sum(lane => lane.inbox.samples_received)
   Traffic { events, samples_in_events, samples_sent }
+}
+
+// Events only leave the builder here.
+inline fn hand_over<E>(parts: [Part], built: Event, visit: fn(Event) fails E) {
+  // An accepted event contains exactly its window from every channel.
+  proved require built.has_exact_window(parts)
+
+  visit(built)
 }
 
 // A link, with the builder's end of it.
@@ -198,9 +207,19 @@ fn Builder.new(parts: [Part], depth: Depth) -> Builder {
     }
   }
 
+  claim has_every_link(result.lanes, parts)
+
   var lanes = List<Lane>()
   for index, part in parts {
-    for _ in 0..part.links {
+    invariant are_lanes_of(lanes, parts, event.part_of_each_link(parts[..index]))
+
+    for number in 0..part.links {
+      invariant are_lanes_of(
+        lanes,
+        parts,
+        event.part_of_each_link(parts[..index]) + range_list(0, number).map(_ => part),
+      )
+
       lanes.push(Lane {
         part: index,
         link: Link.new(part, lanes.size, depth),
@@ -216,22 +235,55 @@ fn Builder.new(parts: [Part], depth: Depth) -> Builder {
 // Replaces the events with one for each order, and reuses their memory.
 fn Builder.build(edit self, parts: [Part], orders: [Order], gates: ProofOnly<List<Gate>>) {
   proved require is_history(gates, orders), @is_in_step(gates[0]), gates[0].parts == parts
-  claim @is_in_step(gates[orders.size])
+  proved require has_every_link(@lanes, parts)
+  claim @is_in_step(gates[orders.size]) and has_every_link(@lanes, parts)
+  claim @events.size == orders.size
+  claim every index, built in @events {
+    built.collision == orders[index].trigger.collision and built.has_exact_window(parts)
+  }
 
   @lanes.parallel_each((_, edit lane) => lane.read_out(parts[lane.part], orders, gates))
 
   @events.truncate(orders.size)
   @events.grow_to(orders.size, Event { collision: 0, samples: [] })
   @events.parallel_each((index, edit built) => {
-    built.collision = orders[index].trigger.collision
-    built.samples.clear()
-    for lane in @lanes {
-      size = event.block_size(parts[lane.part])
-      built.samples.extend(lane.blocks[index * size..(index + 1) * size])
-    }
-
+    assemble(edit built, parts, @lanes, orders, index)
     if not built.is_exact(parts) { panic("an event doesn't hold exactly its window") }
   })
+}
+
+// Joins the lanes' blocks for one of the orders.
+inline fn assemble(edit built: Event, parts: [Part], lanes: [Lane], orders: [Order], index: Size) {
+  proved require index < orders.size, has_every_link(lanes, parts)
+  proved require every lane in lanes {
+    has_blocks(lane.blocks, parts[lane.part], lane.source(), orders)
+  }
+
+  claim built.collision == orders[index].trigger.collision and built.has_exact_window(parts)
+
+  built.collision = orders[index].trigger.collision
+  built.samples.clear()
+  spec links = event.part_of_each_link(parts)
+  for number, lane in lanes {
+    invariant built.samples == event.exact_blocks(links[..number], built.collision)
+
+    size = event.block_size(parts[lane.part])
+    prove slots.row_in(lane.blocks, size, index)
+      == event.exact_block(links[number], lane.source(), built.collision)
+    built.samples.extend(lane.blocks[index * size..(index + 1) * size])
+  }
+}
+
+spec fn has_every_link(lanes: [Lane], parts: [Part]) -> Bool {
+  are_lanes_of(lanes, parts, event.part_of_each_link(parts))
+}
+
+spec fn are_lanes_of(lanes: [Lane], parts: [Part], links: [Part]) -> Bool {
+  lanes.size == links.size and every number, lane in lanes {
+    lane.part < parts.size
+      and parts[lane.part] == links[number]
+      and lane.source() == event.source_of(links[number], number)
+  }
 }
 
 spec fn Builder.is_in_step(self, decider: Gate) -> Bool {

@@ -50,6 +50,30 @@ pub fn Event.is_exact(self, parts: [Part]) -> Bool {
   all_match
 }
 
+// The rest of this file says what an event has to hold, without any rings, links or inboxes.
+
+// Whether it has what every channel measured in the collision's window, and nothing else.
+pub spec fn Event.has_exact_window(self, parts: [Part]) -> Bool {
+  @samples == exact_blocks(part_of_each_link(parts), @collision)
+}
+
+pub spec fn part_of_each_link(parts: [Part]) -> [Part] {
+  last = parts.last() else return []
+  part_of_each_link(parts[..parts.size - 1]) + range_list(0, last.links).map(_ => last)
+}
+
+// The block of each link, in the order of their numbers.
+pub spec fn exact_blocks(links: [Part], collision: Int) -> [u16] {
+  part = links.last() else return []
+  number = links.size - 1
+  exact_blocks(links[..number], collision) + exact_block(part, source_of(part, number), collision)
+}
+
+// A proof's lists can be longer than any that code has, so the number has to be limited.
+pub spec fn source_of(part: Part, number: Int) -> Source {
+  Source { link: min(max(number, 0), 1 << 56), bits: part.bits }
+}
+
 // What a link's channels measured in a collision's window.
 pub spec fn exact_block(part: Part, source: Source, collision: Int) -> [u16] {
   claim result.size == (part.before + 1 + part.after) * part.channels
