@@ -222,6 +222,20 @@ spec fn Gate.bits_with(self, index: Int, order: Order) -> Int {
   @queued_bits(index, order.trigger.decision) + (span.end - span.start) * part.channels * part.bits
 }
 
+// The same terms for a trigger, for the claims about what's printed.
+
+spec fn Gate.order_for(self, trigger: Trigger) -> Order {
+  Order { trigger, neighbors: @accepted.neighbors(trigger.collision) }
+}
+
+pub spec fn Gate.can_accept(self, trigger: Trigger) -> Bool {
+  every index in 0..@parts.size { @can_deliver(index, @order_for(trigger)) }
+}
+
+pub spec fn Gate.is_true_of(self, fault: Fault, trigger: Trigger) -> Bool {
+  @is_true(fault, @order_for(trigger))
+}
+
 // The terms below are for the proofs about the links, which have to keep in step with the gate.
 
 // When a part's links will have sent all that's pinned, in the times that one bit takes.

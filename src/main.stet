@@ -107,9 +107,7 @@ fn print_trace(parts: [Part], depth: Depth, offered: [Trigger]) {
   var decider = Gate.new(parts, depth)
   io.with_stdout(add => {
     add(report.trace_header)
-    for trigger in offered {
-      add(report.trace_line(parts, trigger, decider.decide(trigger)))
-    }
+    for trigger in offered { add(report.trace_trigger(edit decider, trigger)) }
   })
 }
 

@@ -2,7 +2,7 @@
 import unicode
 import ./detector { Part }
 import ./event { Event }
-import ./gate { Verdict }
+import ./gate { Fault, Gate, Verdict }
 import ./sweep { Trial }
 import ./triggers { Trigger }
 
@@ -11,8 +11,37 @@ fn channel_name(part: Part, link: Int, channel: Int) -> Text { "{part.name}/{lin
 
 pub const trace_header = "collision,decision,verdict,buffer,sample\n"
 
+// Decides a trigger, and returns its line of the trace.
+pub fn trace_trigger(edit decider: Gate, trigger: Trigger) -> Text {
+  claim if (old decider).can_accept(trigger) {
+    result == "{trigger.collision},{trigger.decision},accepted,,\n"
+  } else {
+    // The cause, the buffer and the sample that are printed are those of a real fault.
+    any fault: Fault {
+      (old decider).is_true_of(fault, trigger)
+        and is_refusal(result, (old decider).parts, trigger, fault)
+    }
+  }
+
+  spec before = decider
+  verdict = decider.decide(trigger)
+  line = trace_line(decider.parts, trigger, verdict)
+  prove if verdict is :refused(faults) {
+    before.is_true_of(faults[0], trigger) and is_refusal(line, before.parts, trigger, faults[0])
+  }
+
+  line
+}
+
+spec fn is_refusal(line: Str, parts: [Part], trigger: Trigger, fault: Fault) -> Bool {
+  if fault.part >= parts.size { return false }
+  cause = if fault.cause is :overwritten { "overwritten" } else { "no_room" }
+  buffer = "{parts[fault.part].name}/0/{fault.channel}"
+  line == "{trigger.collision},{trigger.decision},{cause},{buffer},{fault.tick}\n"
+}
+
 // A refusal names one buffer, from the first part that's at fault.
-pub fn trace_line(parts: [Part], trigger: Trigger, verdict: Verdict) -> Text {
+fn trace_line(parts: [Part], trigger: Trigger, verdict: Verdict) -> Text {
   outcome = match verdict {
     :accepted(_) => "accepted,,"
     :refused(faults) => {
