@@ -29,6 +29,8 @@ pub fn run<E>(
   offered: [Trigger],
   visit: fn(Event) fails E,
 ) -> Traffic {
+  proved require gate.can_be_offered(parts, offered)
+
   batch_size = (samples_per_batch / event.sample_count(parts)).clamp(1, events_per_batch)
   run_in_batches(parts, depth, offered, batch_size, visit)
 }
@@ -40,6 +42,8 @@ fn run_in_batches<E>(
   batch_size: Int,
   visit: fn(Event) fails E,
 ) -> Traffic {
+  proved require gate.can_be_offered(parts, offered)
+
   var decider = Gate.new(parts, depth), builder = Builder.new(parts, depth)
   var orders = List<Order>(), events = 0, samples_in_events = 0
   spec var gates: List<Gate> = [decider]
@@ -47,6 +51,7 @@ fn run_in_batches<E>(
     invariant is_history(gates, orders) and identical(gates[orders.size], decider)
     invariant gates[0].parts == parts and builder.is_in_step(gates[0])
     invariant has_every_link(builder.lanes, parts)
+    invariant decider.is_ready_for(offered[index..])
 
     if decider.decide(trigger) is :accepted(order) {
       orders.push(order)

@@ -34,6 +34,7 @@ pub fn link_count(parts: [Part]) -> Int { parts.sum(part => part.links) }
 // The ticks from a collision until every part has stored its window. No decision can come sooner.
 pub fn min_delay(parts: [Part]) -> Ticks {
   claim every part in parts { part.after <= result }
+  claim any part in parts { part.after == result }
 
   parts.map(part => part.after).max() else panic("a detector has at least one part")
 }

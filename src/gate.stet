@@ -30,7 +30,7 @@ pub type Verdict = accepted(Order) | refused(List<Fault>)
 pub type Gate {
   pub readonly parts: List<Part>,
   pub readonly depth: Depth,
-  min_delay: Ticks,
+  pub readonly min_delay: Ticks,
   accepted: Accepted,
   pub readonly clock: Tick,  // when the last accepted trigger was decided
   backlogs: List<Int>,  // for each part, the pinned bits that each of its links had to send then
@@ -43,7 +43,8 @@ pub type Gate {
 pub fn Gate.new(parts: [Part], depth: Depth) -> Gate {
   claim every collision: Tick { not result.accepted.has(collision) }
   claim result.parts == parts and result.depth == depth and result.backlogs.all(bits => bits == 0)
-  claim result.is_idle()
+  claim result.is_idle() and result.clock == 0
+  claim any part in parts { result.min_delay == part.after }
 
   Gate {
     parts,
@@ -56,11 +57,12 @@ pub fn Gate.new(parts: [Part], depth: Depth) -> Gate {
 }
 
 // Triggers have to come in the order of their decisions, and after their windows are stored.
-fn Gate.is_in_turn(self, trigger: Trigger) -> Bool {
+pub fn Gate.is_in_turn(self, trigger: Trigger) -> Bool {
   trigger.decision >= @clock and trigger.decision >= trigger.collision + @min_delay
 }
 
 pub fn Gate.decide(edit self, trigger: Trigger) -> Verdict {
+  proved require @is_in_turn(trigger)
   require @is_in_turn(trigger)
   spec request = Order { trigger, neighbors: (old self).accepted.neighbors(trigger.collision) }
 
@@ -75,6 +77,8 @@ pub fn Gate.decide(edit self, trigger: Trigger) -> Verdict {
   }
 
   claim if result is :accepted(given) { @follows(old self, given) }
+
+  claim @parts == old @parts and @min_delay == old @min_delay and @clock <= trigger.decision
 
   // A refusal names a buffer, and all that it says is true.
   claim if result is :refused(named) {
@@ -223,6 +227,17 @@ spec fn Gate.bits_with(self, index: Int, order: Order) -> Int {
 }
 
 // The same terms for a trigger, for the claims about what's printed.
+
+// Whether the triggers are in the order of their decisions, and come after their windows are
+// stored.
+pub spec fn can_be_offered(parts: [Part], offered: [Trigger]) -> Bool {
+  every part in parts { triggers.are_in_turn(offered, part.after) }
+}
+
+pub spec fn Gate.is_ready_for(self, offered: [Trigger]) -> Bool {
+  triggers.are_in_turn(offered, @min_delay)
+    and every trigger in offered { trigger.decision >= @clock }
+}
 
 spec fn Gate.order_for(self, trigger: Trigger) -> Order {
   Order { trigger, neighbors: @accepted.neighbors(trigger.collision) }

@@ -4,7 +4,7 @@ import io
 import system
 import ./builder
 import ./detector { Part, Ticks }
-import ./gate { Depth, Gate }
+import ./gate { Depth }
 import ./input
 import ./report
 import ./sweep
@@ -80,6 +80,8 @@ fn read_detector(options: Options) -> List<Part> {
 }
 
 fn read_triggers(options: Options, min_delay: Ticks) -> List<Trigger> {
+  claim if succeeds { triggers.are_in_turn(result, min_delay) }
+
   if options.triggers is some(file) {
     if options.describes_beam() {
       fail BadInput { message: "--triggers can't be used with the options for random triggers" }
@@ -99,19 +101,21 @@ fn read_triggers(options: Options, min_delay: Ticks) -> List<Trigger> {
 }
 
 fn print_sweep(parts: [Part], depths: [Depth], offered: [Trigger], timing_only: Bool) {
+  proved require gate.can_be_offered(parts, offered)
+
   trials = sweep.run(parts, depths, offered, timing_only)
   io.with_stdout(add => add(report.sweep_text(parts, trials, offered.size)))
 }
 
 fn print_trace(parts: [Part], depth: Depth, offered: [Trigger]) {
-  var decider = Gate.new(parts, depth)
-  io.with_stdout(add => {
-    add(report.trace_header)
-    for trigger in offered { add(report.trace_trigger(edit decider, trigger)) }
-  })
+  proved require gate.can_be_offered(parts, offered)
+
+  io.with_stdout(add => report.write_trace(parts, depth, offered, add))
 }
 
 fn print_events(parts: [Part], depth: Depth, offered: [Trigger]) {
+  proved require gate.can_be_offered(parts, offered)
+
   io.with_stdout(add => {
     add(report.events_header)
     _ = builder.run(parts, depth, offered, event => report.write_event(parts, event, add))

@@ -2,17 +2,31 @@
 import unicode
 import ./detector { Part }
 import ./event { Event }
-import ./gate { Fault, Gate, Verdict }
+import ./gate { Depth, Fault, Gate, Verdict }
 import ./sweep { Trial }
 import ./triggers { Trigger }
 
 // A channel's name, which is also its ring's. Links and channels are numbered from 0.
 fn channel_name(part: Part, link: Int, channel: Int) -> Text { "{part.name}/{link}/{channel}" }
 
-pub const trace_header = "collision,decision,verdict,buffer,sample\n"
+const trace_header = "collision,decision,verdict,buffer,sample\n"
+
+pub fn write_trace<E>(parts: [Part], depth: Depth, offered: [Trigger], add: fn([u8]) fails E) {
+  proved require gate.can_be_offered(parts, offered)
+
+  var decider = Gate.new(parts, depth)
+  add(trace_header)
+  for index, trigger in offered {
+    invariant decider.is_ready_for(offered[index..])
+
+    add(trace_trigger(edit decider, trigger))
+  }
+}
 
 // Decides a trigger, and returns its line of the trace.
-pub fn trace_trigger(edit decider: Gate, trigger: Trigger) -> Text {
+fn trace_trigger(edit decider: Gate, trigger: Trigger) -> Text {
+  proved require decider.is_in_turn(trigger)
+  claim decider.min_delay == old decider.min_delay and decider.clock <= trigger.decision
   claim if (old decider).can_accept(trigger) {
     result == "{trigger.collision},{trigger.decision},accepted,,\n"
   } else {

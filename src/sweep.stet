@@ -10,6 +10,8 @@ import ./triggers { Trigger }
 pub data Trial { depth: Depth, tally: Tally, traffic: Traffic? }
 
 pub fn run(parts: [Part], depths: [Depth], offered: [Trigger], timing_only: Bool) -> List<Trial> {
+  proved require gate.can_be_offered(parts, offered)
+
   var trials = parallel.map(depths, depth => {
     Trial { depth, tally: count_verdicts(parts, depth, offered), traffic: none }
   })
@@ -25,9 +27,15 @@ pub fn run(parts: [Part], depths: [Depth], offered: [Trigger], timing_only: Bool
 }
 
 fn count_verdicts(parts: [Part], depth: Depth, offered: [Trigger]) -> Tally {
+  proved require gate.can_be_offered(parts, offered)
   claim result.kept + result.missed == offered.size
 
   var decider = Gate.new(parts, depth), counts = Tally.new(parts.size)
-  for trigger in offered { counts.add(decider.decide(trigger)) }
+  for index, trigger in offered {
+    invariant decider.is_ready_for(offered[index..]) and counts.kept + counts.missed == index
+
+    counts.add(decider.decide(trigger))
+  }
+
   counts
 }

@@ -26,6 +26,8 @@ pub data Beam {
 // Returns triggers in the order of their decisions, which jitter can make different from the order
 // of their collisions. Each tick has the same chance of holding a collision.
 pub fn generate(beam: Beam) -> List<Trigger> {
+  claim result.size == beam.collisions and are_in_turn(result, beam.latency)
+
   // With two streams, a change of jitter leaves the collisions where they were.
   var gaps = random.stream(beam.seed, 0), delays = random.stream(beam.seed, 1)
   ln_quiet_chance = (1.0 - 1.0 / beam.spacing).ln()
@@ -45,6 +47,8 @@ pub fn generate(beam: Beam) -> List<Trigger> {
 // Returns the file's triggers in the order of their decisions. Those that are decided in the same
 // tick keep the file's order.
 pub fn parse(text: Str, min_delay: Ticks) -> List<Trigger> {
+  claim if succeeds { result.size > 0 and are_in_turn(result, min_delay) }
+
   var triggers = List<Trigger>()
   input.each_row(text, row => {
     if row.words.size != 2 { fail row.invalid("expected: collision decision") }
@@ -65,4 +69,10 @@ pub fn parse(text: Str, min_delay: Ticks) -> List<Trigger> {
 
   triggers.sort_by_int(trigger => trigger.decision)
   triggers
+}
+
+// Whether the decisions come in order, and none is sooner than min_delay after its collision.
+pub spec fn are_in_turn(offered: [Trigger], min_delay: Int) -> Bool {
+  offered.sorted((a, b) => a.decision < b.decision)
+    and every trigger in offered { trigger.decision >= trigger.collision + min_delay }
 }
