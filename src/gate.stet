@@ -85,6 +85,12 @@ pub fn Gate.decide(edit self, trigger: Trigger) -> Verdict {
     named.size > 0 and every fault in named { (old self).is_true(fault, request) }
   }
 
+  // It names every part that's at fault, once each and in the detector's order.
+  claim if result is :refused(named) {
+    named.map(fault => Int(fault.part))
+      == range_list(0, @parts.size).filter(index => not (old self).can_deliver(index, request))
+  }
+
   order = Order { trigger, neighbors: @accepted.neighbors(trigger.collision) }
   var faults = List<Fault>()
   for index in 0..@parts.size {

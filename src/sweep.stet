@@ -12,6 +12,14 @@ pub data Trial { depth: Depth, tally: Tally, traffic: Traffic? }
 pub fn run(parts: [Part], depths: [Depth], offered: [Trigger], timing_only: Bool) -> List<Trial> {
   proved require gate.can_be_offered(parts, offered)
 
+  // Every depth is tried on the same collisions, and each is counted once.
+  claim result.size == depths.size
+  claim every index, trial in result {
+    trial.depth == depths[index]
+      and trial.tally == count_verdicts(parts, depths[index], offered)
+      and trial.tally.kept + trial.tally.missed == offered.size
+  }
+
   var trials = parallel.map(depths, depth => {
     Trial { depth, tally: count_verdicts(parts, depth, offered), traffic: none }
   })

@@ -19,11 +19,27 @@ pub fn Tally.add(edit self, verdict: Verdict) {
   claim @kept == old @kept + Int(verdict is :accepted(_))
   claim @missed == old @missed + Int(verdict is :refused(_))
 
+  // Each fault counts against its own part and no other, under its own cause.
+  claim @blame.size == old @blame.size
+  claim match verdict {
+    :accepted(_) => @blame == old @blame
+    :refused(named) => every part, blame in @blame {
+      blame.is_after((old @blame)[part], part, named, named.size == 1)
+    }
+  }
+
   match verdict {
     :accepted(_) => @kept += 1
     :refused(faults) => {
       @missed += 1
-      for fault in faults { @blame[fault.part].add(fault, is_alone: faults.size == 1) }
+      for index, fault in faults {
+        invariant @blame.size == old @blame.size
+        invariant every part, blame in @blame {
+          blame.is_after((old @blame)[part], part, faults[..index], faults.size == 1)
+        }
+
+        @blame[fault.part].add(fault, is_alone: faults.size == 1)
+      }
     }
   }
 }
@@ -36,4 +52,22 @@ fn Blame.add(edit self, fault: Fault, is_alone: Bool) {
 
   if is_alone { @sole_cause += 1 }
   @lowest_channel = min(@lowest_channel else fault.channel, fault.channel)
+}
+
+// Whether this is a part's blame once some faults have been added to `before`.
+spec fn Blame.is_after(self, before: Blame, part: Int, faults: [Fault], is_alone: Bool) -> Bool {
+  overwritten = faults.count(fault => fault.part == part and fault.cause is :overwritten)
+  no_room = faults.count(fault => fault.part == part and fault.cause is :no_room)
+  @overwritten == before.overwritten + overwritten
+    and @no_room == before.no_room + no_room
+    and @sole_cause == before.sole_cause + (if is_alone { overwritten + no_room } else { 0 })
+    and every channel: Size {
+      @covers(channel)
+        == (before.covers(channel)
+          or any fault in faults { fault.part == part and fault.channel <= channel })
+    }
+}
+
+spec fn Blame.covers(self, channel: Int) -> Bool {
+  @lowest_channel is some(lowest) and lowest <= channel
 }
