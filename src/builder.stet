@@ -47,21 +47,31 @@ fn run_in_batches<E>(
   var decider = Gate.new(parts, depth), builder = Builder.new(parts, depth)
   var orders = List<Order>(), events = 0, samples_in_events = 0
   spec var gates: List<Gate> = [decider]
+  spec var accepted = List<Tick>()
+  spec var visited = List<Tick>()
   for index, trigger in offered {
     invariant is_history(gates, orders) and identical(gates[orders.size], decider)
     invariant gates[0].parts == parts and builder.is_in_step(gates[0])
     invariant has_every_link(builder.lanes, parts)
     invariant decider.is_ready_for(offered[index..])
+    invariant accepted == visited + orders.map(order => order.trigger.collision)
+    invariant events == visited.size and (index < offered.size or orders.is_empty())
 
     if decider.decide(trigger) is :accepted(order) {
       orders.push(order)
       spec gates = gates + [decider]
+      spec accepted = accepted + [trigger.collision]
     }
 
     if orders.size < batch_size and index + 1 < offered.size { continue }
     builder.build(parts, orders, proof_only(gates))
-    for built in builder.events {
+    spec earlier = visited
+    for number, built in builder.events {
+      invariant visited == earlier + orders[..number].map(order => order.trigger.collision)
+      invariant events == visited.size
+
       hand_over(parts, built, visit)
+      spec visited = visited + [built.collision]
       events += 1
       samples_in_events += built.samples.size
     }
@@ -70,8 +80,16 @@ fn run_in_batches<E>(
     spec gates = [decider]
   }
 
+  // Each accepted trigger has had one event, in the same order, whatever the size of a batch.
+  holds(proof_only(visited == accepted and events == accepted.size))
+
   samples_sent = builder.lanes.sum(lane => lane.inbox.samples_received)
   Traffic { events, samples_in_events, samples_sent }
+}
+
+// Claims a fact partway through a function, and does nothing.
+inline fn holds(fact: ProofOnly<Bool>) {
+  proved require fact
 }
 
 // Events only leave the builder here.
@@ -253,6 +271,9 @@ fn Builder.build(edit self, parts: [Part], orders: [Order], gates: ProofOnly<Lis
   @events.grow_to(orders.size, Event { collision: 0, samples: [] })
   @events.parallel_each((index, edit built) => {
     assemble(edit built, parts, @lanes, orders, index)
+
+    // The check below can't fail. It stays in case the compiler or the machine goes wrong.
+    prove built.has_exact_window(parts)
     if not built.is_exact(parts) { panic("an event doesn't hold exactly its window") }
   })
 }

@@ -49,6 +49,9 @@ pub fn Inbox.receive(edit self, tick: Int, row: [u16]) {
   }
 
   slot = tick.floor_mod(@ticks.size)
+
+  // The check below can't fail.
+  prove @ticks[slot] != tick
   if @ticks[slot] == tick { panic("a sample was sent twice") }
   @ticks[slot] = tick
   spec before = @cells
@@ -77,6 +80,8 @@ pub fn Inbox.copy_window(self, window: Span, edit out: List<u16>) {
     slot = tick.floor_mod(@ticks.size)
     count = min(window.end - tick, @ticks.size - slot)
     for index, held in @ticks[slot..slot + count] {
+      // The check below can't fail.
+      prove held == tick + index by { slots.slots_follow(tick, tick + index, @depth()) }
       if held != tick + index { panic("a sample of an accepted window never arrived") }
     }
 
