@@ -5,12 +5,9 @@
 import ./detector { Part }
 import ./event { Event }
 import ./gate { Depth, Gate, Order }
-import ./inbox { Inbox }
-import ./link { Link }
-import ./signal { Source }
+import ./lane { Lane, has_blocks }
 import ./slots
 import ./triggers { Tick, Trigger }
-import ./windows { Span }
 
 // A batch is as large as both of these allow, but has at least one event.
 const samples_per_batch = 1 << 22
@@ -46,11 +43,13 @@ fn run_in_batches<E>(
 
   var decider = Gate.new(parts, depth), builder = Builder.new(parts, depth)
   var orders = List<Order>(), events = 0, samples_in_events = 0
+
+  // For the proofs: the gate as the batch began and after each order, and the collisions so far.
   spec var gates: List<Gate> = [decider]
   spec var accepted = List<Tick>()
   spec var visited = List<Tick>()
   for index, trigger in offered {
-    invariant is_history(gates, orders) and identical(gates[orders.size], decider)
+    invariant gate.is_history(gates, orders) and identical(gates[orders.size], decider)
     invariant gates[0].parts == parts and builder.is_in_step(gates[0])
     invariant has_every_link(builder.lanes, parts)
     invariant decider.is_ready_for(offered[index..])
@@ -100,127 +99,6 @@ inline fn hand_over<E>(parts: [Part], built: Event, visit: fn(Event) fails E) {
   visit(built)
 }
 
-// A link, with the builder's end of it.
-type Lane {
-  part: Size,
-  link: Link,
-  inbox: Inbox,
-  blocks: List<u16>,  // this link's block of each event in the batch
-}
-
-fn Lane.read_out(edit self, part: Part, orders: [Order], gates: ProofOnly<List<Gate>>) {
-  proved require is_history(gates, orders), @is_in_step(gates[0]), part == gates[0].parts[@part]
-  claim @is_in_step(gates[orders.size]) and @part == old @part and @source() == (old self).source()
-
-  // Each order's block has what this link's channels measured in its window.
-  claim has_blocks(@blocks, part, @source(), orders)
-
-  @blocks.clear()
-  for index, order in orders {
-    invariant @is_in_step(gates[index]) and part == gates[index].parts[@part]
-    invariant @part == old @part and @source() == (old self).source()
-    invariant has_blocks(@blocks, part, @source(), orders[..index])
-
-    proof gate.order_is_sound(gates[index], order, gates[index + 1], @part)
-    @fetch(part, order, proof_only(gates[index]), proof_only(gates[index + 1]))
-    window = windows.window(part, order.trigger.collision)
-    proof inbox.rows_are_true(@inbox, @source(), window.start, window.end)
-    proof block_is_added(@blocks, part, @source(), orders[..index], order)
-    @inbox.copy_window(window, edit @blocks)
-    prove orders[..index + 1] == orders[..index] + [order]
-  }
-}
-
-// Brings the samples of an order's window that the inbox doesn't have yet.
-fn Lane.fetch(
-  edit self,
-  part: Part,
-  order: Order,
-  before: ProofOnly<Gate>,
-  after: ProofOnly<Gate>,
-) {
-  proved require after.follows(before, order), @is_in_step(before), part == before.parts[@part]
-  claim @is_in_step(after)
-  claim @part == old @part and @link.is_wired_like(old @link) and @blocks == old @blocks
-
-  proof gate.order_is_sound(before, order, after, @part)
-  fragment = windows.unshared(part, order.trigger.collision, order.neighbors)
-  transfer(edit @link, edit @inbox, order.trigger.decision, fragment)
-}
-
-fn transfer(edit link: Link, edit inbox: Inbox, now: Tick, fragment: Span) {
-  proved require link.is_in_time(now, fragment), inbox.channels == link.rings.channels
-  proved require every tick in fragment.start..fragment.end {
-    tick + inbox.depth() > now and not inbox.holds(tick)
-  }
-
-  proved require every tick: Int {
-    if inbox.holds(tick) { tick <= now }
-  }
-
-  proved require inbox.is_true_to(link.rings.source)
-  claim inbox.is_true_to(link.rings.source)
-  claim link.is_wired_like(old link)
-  claim link.busy_until()
-    == (old link).begins(now) + (fragment.end - fragment.start) * link.row_bits
-  claim inbox.has_added(old inbox, now, fragment.start, fragment.end)
-
-  spec before = inbox
-  spec source = link.rings.source
-  spec var next = fragment.start
-  link.send(now, fragment, (tick, row) => {
-    invariant inbox.has_added(before, now, fragment.start, next) and inbox.is_true_to(source)
-
-    prove tick == next
-    prove (old link).is_row_in_time(now, fragment, tick)
-    inbox.receive(tick, row)
-    spec next += 1
-  })
-}
-
-// Whether the lane has sent just what the gate has accepted, and took the time that it reckoned.
-spec fn Lane.is_in_step(self, decider: Gate) -> Bool {
-  if @part >= decider.parts.size { return false }
-  part = decider.parts[@part]
-  @link.serves(part, @link.rings.source.link, decider.depth)
-    and @link.busy_until() == decider.busy_until(@part)
-    and @inbox.channels == part.channels
-    and @inbox.depth() == decider.depth
-    and @inbox.is_true_to(@source())
-    and (every tick: Int {
-      if @inbox.holds(tick) { tick <= decider.clock }
-    })
-    and every tick: Int {
-      if tick + decider.depth > decider.clock {
-        @inbox.holds(tick) == decider.has_asked_for(part, tick)
-      }
-    }
-}
-
-spec fn Lane.source(self) -> Source { @link.rings.source }
-
-spec fn has_blocks(blocks: [u16], part: Part, source: Source, orders: [Order]) -> Bool {
-  size = (part.before + 1 + part.after) * part.channels
-  blocks.size == orders.size * size and every index, order in orders {
-    slots.row_in(blocks, size, index) == event.exact_block(part, source, order.trigger.collision)
-  }
-}
-
-proof fn block_is_added(blocks: [u16], part: Part, source: Source, orders: [Order], order: Order) {
-  require has_blocks(blocks, part, source, orders)
-
-  spec block = event.exact_block(part, source, order.trigger.collision)
-  claim has_blocks(blocks + block, part, source, orders + [order])
-
-  slots.row_is_appended(blocks, block, orders.size)
-}
-
-// Whether the gates are those before and after each of the orders.
-spec fn is_history(gates: [Gate], orders: [Order]) -> Bool {
-  gates.size == orders.size + 1
-    and every index, order in orders { gates[index + 1].follows(gates[index], order) }
-}
-
 type Builder { lanes: List<Lane>, events: List<Event> }
 
 fn Builder.new(parts: [Part], depth: Depth) -> Builder {
@@ -243,12 +121,7 @@ fn Builder.new(parts: [Part], depth: Depth) -> Builder {
         event.part_of_each_link(parts[..index]) + range_list(0, number).map(_ => part),
       )
 
-      lanes.push(Lane {
-        part: index,
-        link: Link.new(part, lanes.size, depth),
-        inbox: Inbox.new(part.channels, depth),
-        blocks: [],
-      })
+      lanes.push(Lane.new(index, part, lanes.size, depth))
     }
   }
 
@@ -257,7 +130,7 @@ fn Builder.new(parts: [Part], depth: Depth) -> Builder {
 
 // Replaces the events with one for each order, and reuses their memory.
 fn Builder.build(edit self, parts: [Part], orders: [Order], gates: ProofOnly<List<Gate>>) {
-  proved require is_history(gates, orders), @is_in_step(gates[0]), gates[0].parts == parts
+  proved require gate.is_history(gates, orders), @is_in_step(gates[0]), gates[0].parts == parts
   proved require has_every_link(@lanes, parts)
   claim @is_in_step(gates[orders.size]) and has_every_link(@lanes, parts)
   claim @events.size == orders.size

@@ -287,6 +287,12 @@ pub spec fn Gate.follows(self, before: Gate, order: Order) -> Bool {
     and @has_pinned(before, order)
 }
 
+// Whether the gates are those before and after each of the orders.
+pub spec fn is_history(gates: [Gate], orders: [Order]) -> Bool {
+  gates.size == orders.size + 1
+    and every index, order in orders { gates[index + 1].follows(gates[index], order) }
+}
+
 // What the links of a part can count on when they're given an order.
 pub proof fn order_is_sound(before: Gate, order: Order, after: Gate, index: Size) {
   require after.follows(before, order), index < before.parts.size
