@@ -16,6 +16,8 @@ fn problem(text: Str) -> Text {
 test "a mistake is reported with its line" {
   expect problem("# nothing") == "0: it has no parts"
   expect problem("\na 1 1 1 1 0") == "2: expected: name links channels bits rate before after"
+  expect problem("a 1 1 1 1 0 0 0") == "1: expected: name links channels bits rate before after"
+  expect problem("a_B-2 1 1 1 1 0 0") == "none"
   expect problem("a 1 1 1 1 0 0\na 1 1 1 1 0 0") == "2: there's already a part called a"
   expect problem("{each("1a", "a,b", "a/b", "é")} 1 1 1 1 0 0")
     == "1: a name starts with a letter, and has only letters, digits, - and _"

@@ -186,6 +186,24 @@ test "a bad command line is refused" with scenarios {
   })
 }
 
+test "each number on the command line is checked at both ends of its range" with scenarios {
+  with_tool(() => {
+    for (start, low, high) in [
+      ("trace --collisions 1", 1, 100_000_000),
+      ("trace 7 --collisions 1 --spacing", 1, 10_000_000),
+      ("trace 7 --collisions 1 --latency", 23, 100_000_000),
+      ("trace 7 --collisions 1 --jitter", 0, 100_000_000),
+    ] {
+      codes = [low - 1, low, high, high + 1].map(value => run_command("{start} {value}").exit_code)
+      expect codes == [2, 0, 0, 2]
+    }
+
+    for count in [0, 1_000_000_001] {
+      expect run_command("trace 7 --collisions {count}").exit_code == 2
+    }
+  })
+}
+
 test "a reader that goes away ends the tool with 141" with scenarios {
   with_tool(() => {
     process = start_command("trace 7 {small_run}")

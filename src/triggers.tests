@@ -35,6 +35,29 @@ test "the seed chooses the collisions, whatever the delays are" {
   expect collisions_of(generate(Beam { ..short, seed: 2 })) != ticks
 }
 
+test "random triggers that are decided together keep the order of their collisions" {
+  times = generate(beam).map(trigger => (trigger.decision, trigger.collision))
+  expect times.is_sorted()
+  expect Set.of(times.map(pair => pair.0)).size < times.size
+}
+
+// Each collision's delay, in the order of the collisions.
+fn delays_of(triggers: [Trigger]) -> List<Int> {
+  triggers.sorted_by(each => each.collision).map(each => each.decision - each.collision)
+}
+
+test "the seed chooses the delays too, and they don't follow the gaps" {
+  triggers = generate(beam)
+  delays = delays_of(triggers)
+  expect delays_of(generate(Beam { ..beam, seed: 2 })) != delays
+
+  // A gap is 1 with a chance of 1/4, and a delay is under 107 with 1/3. The margin is about four
+  // standard deviations.
+  ticks = collisions_of(triggers)
+  both = List.filled_by(ticks.size - 1, i => ticks[i + 1] - ticks[i] == 1 and delays[i + 1] < 107)
+  expect (both.count(is_both => is_both) - 20_000 / 12).abs() < 160
+}
+
 test "any beam can be generated" (any_beam: Beam) {
   expect generate(Beam { ..any_beam, collisions: 20 }).size == 20
 }
@@ -52,6 +75,7 @@ test "a mistake is reported with its line" {
   range = "must be a whole number from 0 to 1,000,000,000,000,000,000"
   expect problem("") == "0: it has no triggers"
   expect problem("1 3\n1") == "2: expected: collision decision"
+  expect problem("1 3 5") == "1: expected: collision decision"
   expect problem("-1 3") == "1: collision {range}"
   expect problem("1 1000000000000000001") == "1: decision {range}"
   expect problem("5 6") == "1: the decision comes before tick 7, when its window ends"
