@@ -50,8 +50,9 @@ fn run_in_batches<E>(
   spec var visited = List<Tick>()
   for index, trigger in offered {
     invariant gate.is_history(gates, orders) and identical(gates[orders.size], decider)
+
+    // The lanes are a batch behind the gate.
     invariant gates[0].parts == parts and builder.is_in_step(gates[0])
-    invariant has_every_link(builder.lanes, parts)
     invariant decider.is_ready_for(offered[index..])
     invariant accepted == visited + orders.map(order => order.trigger.collision)
     invariant events == visited.size and (index < offered.size or orders.is_empty())
@@ -67,7 +68,6 @@ fn run_in_batches<E>(
     spec earlier = visited
     for number, built in builder.events {
       invariant visited == earlier + orders[..number].map(order => order.trigger.collision)
-      invariant events == visited.size
 
       hand_over(parts, built, visit)
       spec visited = visited + [built.collision]
@@ -112,8 +112,6 @@ fn Builder.new(parts: [Part], depth: Depth) -> Builder {
 
   var lanes = List<Lane>()
   for index, part in parts {
-    invariant are_lanes_of(lanes, parts, event.part_of_each_link(parts[..index]))
-
     for number in 0..part.links {
       invariant are_lanes_of(
         lanes,
@@ -164,8 +162,6 @@ inline fn assemble(edit built: Event, parts: [Part], lanes: [Lane], orders: [Ord
   built.samples.clear()
   spec links = event.part_of_each_link(parts)
   for number, lane in lanes {
-    invariant built.samples == event.exact_blocks(links[..number], built.collision)
-
     size = event.block_size(parts[lane.part])
     prove slots.row_in(lane.blocks, size, index)
       == event.exact_block(links[number], lane.source(), built.collision)

@@ -54,7 +54,6 @@ pub fn Event.is_exact(self, parts: [Part]) -> Bool {
   spec links = part_of_each_link(parts)
   spec var done = 0
   @each_block(parts, block => {
-    invariant 0 <= done <= links.size
     invariant all_match == exact_blocks(links[..done], @collision).is_prefix_of(@samples)
 
     spec done += 1
@@ -130,9 +129,5 @@ proof fn links_add_to_size(links: [Part], part: Part, count: Int, collision: Int
     == exact_blocks(links, collision).size
       + count * ((part.before + 1 + part.after) * part.channels)
 
-  if count > 0 {
-    links_add_to_size(links, part, count - 1, collision)
-    prove links + range_list(0, count).map(_ => part)
-      == links + range_list(0, count - 1).map(_ => part) + [part]
-  }
+  if count > 0 { links_add_to_size(links, part, count - 1, collision) }
 }

@@ -313,15 +313,12 @@ pub proof fn order_is_sound(before: Gate, order: Order, after: Gate, index: Size
     begins + (tick - fragment.start + 1) * row_bits <= (tick + before.depth) * part.rate
   } by {
     prove before.is_never_late(index, order, part.channels - 1)
-    prove not before.is_late(index, order, tick, part.channels - 1)
   }
 
   // The fragment is just what no earlier order has asked for.
   claim every tick: Int {
     (fragment.start <= tick < fragment.end)
       == (window.start <= tick < window.end and not before.has_asked_for(part, tick))
-  } by {
-    windows.shared_samples_are_sent_once(before.accepted, part, order.trigger.collision, tick)
   }
 
   claim every tick: Int {

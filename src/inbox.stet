@@ -44,6 +44,7 @@ pub fn Inbox.receive(edit self, tick: Int, row: [u16]) {
   claim every other in tick - @depth() + 1..tick + @depth() {
     if (old self).holds(other) { @holds(other) }
   } by {
+    // Ticks that are less than a turn apart have different slots.
     if other < tick { slots.slots_differ(other, tick, @depth()) }
     if other > tick { slots.slots_differ(tick, other, @depth()) }
   }
@@ -74,7 +75,6 @@ pub fn Inbox.copy_window(self, window: Span, edit out: List<u16>) {
 
   var tick = window.start
   while tick < window.end {
-    invariant window.start <= tick <= window.end
     invariant out == old out + @rows(window.start, tick)
 
     slot = tick.floor_mod(@ticks.size)
@@ -144,8 +144,5 @@ proof fn rows_are_side_by_side(inbox: Inbox, start: Int, tick: Int, count: Int) 
   claim inbox.rows(start, tick + count)
     == inbox.rows(start, tick) + inbox.cells[slot * inbox.channels..(slot + count) * inbox.channels]
 
-  if count > 0 {
-    rows_are_side_by_side(inbox, start, tick, count - 1)
-    slots.slots_follow(tick, tick + count - 1, inbox.depth())
-  }
+  if count > 0 { rows_are_side_by_side(inbox, start, tick, count - 1) }
 }

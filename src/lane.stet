@@ -35,8 +35,8 @@ pub fn Lane.read_out(edit self, part: Part, orders: [Order], gates: ProofOnly<Li
 
   @blocks.clear()
   for index, order in orders {
+    // Each order takes the lane from one gate's state to the next.
     invariant @is_in_step(gates[index]) and part == gates[index].parts[@part]
-    invariant @part == old @part and @source() == (old self).source()
     invariant has_blocks(@blocks, part, @source(), orders[..index])
 
     proof gate.order_is_sound(gates[index], order, gates[index + 1], @part)
@@ -45,7 +45,6 @@ pub fn Lane.read_out(edit self, part: Part, orders: [Order], gates: ProofOnly<Li
     proof inbox.rows_are_true(@inbox, @source(), window.start, window.end)
     proof block_is_added(@blocks, part, @source(), orders[..index], order)
     @inbox.copy_window(window, edit @blocks)
-    prove orders[..index + 1] == orders[..index] + [order]
   }
 }
 
@@ -131,6 +130,4 @@ proof fn block_is_added(blocks: [u16], part: Part, source: Source, orders: [Orde
 
   spec block = event.exact_block(part, source, order.trigger.collision)
   claim has_blocks(blocks + block, part, source, orders + [order])
-
-  slots.row_is_appended(blocks, block, orders.size)
 }

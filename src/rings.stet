@@ -107,18 +107,6 @@ proof fn ticks_are_added(
 
   claim has_ticks(after, source, channels, depth, start, end + count)
 
-  prove every tick in start..end {
-    slots.row_in(after, channels, tick.floor_mod(depth)) == source.row(tick, channels)
-  } by {
-    spec own = tick.floor_mod(depth)
-    if slot <= own < slot + count {
-      slots.slots_follow(end, end + own - slot, depth)
-      slots.slots_differ(tick, end + own - slot, depth)
-    }
-
-    slots.row_is_kept(before, after, channels, slot, slot + count, own)
-  }
-
   prove every tick in end..end + count {
     slots.row_in(after, channels, tick.floor_mod(depth)) == source.row(tick, channels)
   } by {

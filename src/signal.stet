@@ -62,6 +62,7 @@ pub simd fn Source.matches(self, first_tick: Int, channels: Size, rows: [u16]) -
   wrong_bits == 0
 }
 
+// Returns the bits that are wrong in any of the row's samples.
 inline fn Source.wrong_bits(self, tick: Int, row: [u16]) -> u16 {
   claim (result == 0) == (row == @row(tick, row.size))
 
@@ -79,6 +80,7 @@ inline fn Source.wrong_bits(self, tick: Int, row: [u16]) -> u16 {
   wrong_bits
 }
 
+// Adds the bits in which a and b differ.
 inline fn with_difference(bits: u16, a: u16, b: u16) -> u16 {
   claim (result == 0) == (bits == 0 and a == b)
 

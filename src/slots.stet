@@ -1,5 +1,5 @@
-// Facts for the proofs about rings and inboxes. Both keep their rows end to end in one list, with
-// tick t in slot t mod depth.
+// Facts for the proofs about rows of one size that lie end to end in a list. Rings and inboxes keep
+// tick t in slot t mod depth, and a lane keeps a block for each order.
 
 pub spec fn row_in(cells: [u16], channels: Int, slot: Int) -> [u16] {
   opaque
@@ -36,13 +36,4 @@ pub proof fn row_is_kept(
   require after[end * channels..] == before[end * channels..]
   require not (first <= slot < end)
   claim row_in(after, channels, slot) == row_in(before, channels, slot)
-}
-
-// A row that's added at the end gets the next slot, and leaves the others alone.
-pub proof fn row_is_appended(cells: [u16], row: [u16], count: Int) {
-  require row.size > 0, cells.size == count * row.size
-  claim row_in(cells + row, row.size, count) == row
-  claim every slot in 0..count {
-    row_in(cells + row, row.size, slot) == row_in(cells, row.size, slot)
-  }
 }

@@ -33,7 +33,6 @@ pub fn Tally.add(edit self, verdict: Verdict) {
     :refused(faults) => {
       @missed += 1
       for index, fault in faults {
-        invariant @blame.size == old @blame.size
         invariant every part, blame in @blame {
           blame.is_after((old @blame)[part], part, faults[..index], faults.size == 1)
         }
