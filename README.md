@@ -63,15 +63,33 @@ Collisions come at random, on average `--spacing` ticks apart. The default of 40
 The exit code is 2 for bad input, 3 if output was lost, and 102 if the system refuses the memory. [NOTES.md](NOTES.md) has the finer rules, and what isn't simulated.
 
 ## How sure it is
-**Proved,** for the decisions (src/gate.stet and src/windows.stet):
+These hold for every detector, depth and list of triggers that the program takes. They're about runs that finish, and don't rule out a panic or a lack of memory.
+
+**Proved, for the decisions** (src/gate.stet and src/windows.stet):
 - A trigger is pinned in every part of the detector, or it changes nothing.
 - A trigger is accepted exactly when no ring has overwritten its window and, by the links' rates and queues, every new sample would leave before its ring came round to it.
-- Every refusal names a buffer that had overwritten a sample of the window, or that couldn't have sent one in time.
+- Every refusal names a buffer that had overwritten a sample of the window, or that couldn't have sent one in time. It names each part that's at fault once.
 - A trigger asks the links for just those samples of its window that no accepted trigger has asked for.
-- At each depth, the collisions kept and missed add up to those offered.
+- Triggers reach the gate in the order of their decisions, and after their windows are stored.
 
-**Checked on every run that moves samples,** which stops with a panic if one fails:
+**Proved, for the samples** (src/lane.stet and src/builder.stet):
+- Each accepted trigger gets one event, in the same order. It holds exactly what every channel measured in its window, even when it overlaps others.
+- Each link, which keeps its own time, is busy for exactly as long as the gate reckoned. So a pinned sample is still in its ring in the tick when it has been sent.
+- No sample is sent twice.
+
+**Proved, for the results** (src/report.stet, src/tally.stet and src/sweep.stet):
+- A line of a trace says `accepted` exactly when the trigger can be. Otherwise its cause, buffer and sample are those of a real fault.
+- Every depth is tried on the same triggers, and the collisions kept and missed add up to those offered.
+- Counting a refusal adds to the blame of just the parts that it names, under the right cause and for the right channels.
+
+**Also checked on every run that moves samples,** which stops with a panic if one fails. These are proved not to fail, and the proofs don't rely on them:
 - Every event is compared, sample by sample, with what each channel measured in its window.
-- No link reads a sample that has been overwritten, and no sample arrives twice. The links keep their own time for this.
+- No link reads a sample that has been overwritten, and no sample arrives twice.
 
-**Only tested:** the rings, the links' timing, the assembly of events, the counts of blame, reading files, random triggers and all that's printed. Verdicts, blame and the number of samples sent are compared with a plain detector that's played tick by tick and bit by bit (src/model.tests), and one case with the textbook formula for dead time.
+**Only tested:**
+- Turning events and counts into the text of `events` and `sweep`, and writing any command's lines out. All three commands are compared with a plain detector that's played tick by tick and bit by bit (src/model.tests).
+- The counts of samples in events and samples sent, that a sweep's blame is the total over all its refusals, and that it checks as many events as it kept. These are compared with that model too.
+- That a trace names the first part at fault, when there are several.
+- Reading files and options, the order of triggers that tie, and how random triggers are spread. One case is compared with the textbook formula for dead time.
+- That the test pattern differs between ticks and links. The proofs take it as the definition of what a channel measured.
+- The examples on this page, which test/readme.sh runs. The times and sizes that it quotes were measured by hand.
