@@ -31,6 +31,8 @@ That takes about a second for each depth on four cores, and 4 bytes of memory fo
 
     tmp/readout sweep 384 512 640 --timing-only --collisions 10000000
 
+A run keeps all its triggers in memory, which takes 30 to 40 bytes for each collision.
+
 ## Looking closer
 `trace` lists each trigger's verdict as CSV. A refusal names a buffer, and the tick of a sample that it had lost or would lose.
 
