@@ -155,6 +155,19 @@ test "a bad file is refused" with scenarios {
   })
 }
 
+test "a comment ends with its line, even if lines end in a bare CR" with scenarios {
+  with_tool(() => {
+    write_file("parts", "fast 2 1 8 8 0 0 # inner\rslow 1 2 8 8 1 1 # outer\r")
+    write_file("times", "10 11 # a burst\r11 12\r14 15\r")
+    expect run_command("trace 7 --detector parts --triggers times") == printed("""
+      collision,decision,verdict,buffer,sample
+      10,11,accepted,,
+      11,12,accepted,,
+      14,15,no_room,slow/0/0,15
+      """)
+  })
+}
+
 test "a decision can't come before its window is stored" with scenarios {
   with_tool(() => {
     expect run_command("trace 7 --latency 22")
