@@ -23,6 +23,7 @@
 - A sweep lists first the part that was at fault most often, for either cause. Ties are in the detector's order.
 - A decision that comes before the last sample of any part's window is bad input, and not a refusal.
 - Triggers are handled in the order of their decisions, and ties in the order of the file, or of the collisions if they're random. A file may repeat a collision, which then makes two events.
+- A detector or trigger file is UTF-8. Its lines end in LF, CR LF or a bare CR, and a # starts a comment that ends with its line.
 - At most one random collision falls in a tick.
 - A run starts with idle links and rings that have long been recording, so a window can begin before tick 0.
 - A sample has 1 to 16 bits. To keep the arithmetic within 64 bits, a detector has at most a million channels, a link sends at most 10^9 bits a tick, and a depth, a latency, a jitter or either side of a window is at most 10^8 ticks. A file's ticks go up to 10^18, and a random run has at most 10^9 collisions, at a spacing of up to 10^7.

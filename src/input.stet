@@ -5,14 +5,16 @@ pub data Invalid { line_number: Int?, reason: Text }
 
 pub data Row { line_number: Int, words: List<Str> }
 
-// Calls visit with each line that has any words.
+// Calls visit with each line that has any words. A line ends in LF, CR LF or a bare CR.
 pub fn each_row<E>(text: Str, visit: fn(Row) fails E) {
   var line_number = 0
-  for line in text.trim_prefix("\u{feff}").split('\n') {
-    line_number += 1
-    (content, _) = line.cut('#')
-    words = content.words().list()
-    if not words.is_empty() { visit(Row { line_number, words }) }
+  for up_to_lf in text.trim_prefix("\u{feff}").split('\n') {
+    for line in up_to_lf.trim_suffix("\r").split('\r') {
+      line_number += 1
+      (content, _) = line.cut('#')
+      words = content.words().list()
+      if not words.is_empty() { visit(Row { line_number, words }) }
+    }
   }
 }
 
