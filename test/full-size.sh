@@ -48,3 +48,7 @@ same "$(cell sweep 32 2 3)" 300000000 "the samples of the largest detector"
 # A million triggers that are all out of order.
 "$PROGRAM" sweep 100000000 --collisions 1000000 --spacing 1 --jitter 1000000 --timing-only > sweep
 same "$(cell sweep 100000000 1 2)" 0 "the misses with a long jitter"
+
+# One miss in ten million collisions isn't shown as none.
+"$PROGRAM" sweep 680 --collisions 10000000 --timing-only > sweep
+same "$(cell sweep 680 1 2) $(cell sweep 680 1 3)" "1 0.00001%" "the rarest miss"
