@@ -102,8 +102,8 @@ fn miss_table(parts: [Part], trials: [Trial]) -> Text {
 
   for trial in trials {
     counts = trial.tally
-    percent = 100.0 * F64(counts.missed) / F64(counts.kept + counts.missed)
-    totals: List<Text> = ["{trial.depth}", counts.missed.with_commas(), "{percent.to_fixed(4)}%"]
+    fraction = percent_text(counts.missed, counts.kept + counts.missed)
+    totals: List<Text> = ["{trial.depth}", counts.missed.with_commas(), fraction]
     culprits = blame_rows(parts, trial)
     if culprits.is_empty() { rows.push(totals + ["none"]) }
     for index, cells in culprits {
@@ -112,6 +112,11 @@ fn miss_table(parts: [Part], trials: [Trial]) -> Text {
   }
 
   unicode.format_table(rows, [:right, :right, :right, :left, :right, :right, :right])
+}
+
+fn percent_text(missed: Int, collisions: Int) -> Text {
+  percent = 100.0 * F64(missed) / F64(collisions)
+  "{percent.to_fixed(4)}%"
 }
 
 // Returns a row for each part that has been at fault, the most often first.
