@@ -21,6 +21,7 @@
 - A part that has overwritten a window is counted under `overwritten` alone, even if it also lacked room.
 - A trace names link 0 of the first part that's at fault, since a part's links all behave alike, and the lowest channel that's at fault. A sweep counts every part that's at fault.
 - A sweep lists first the part that was at fault most often, for either cause. Ties are in the detector's order.
+- A sweep's percentages have four decimal places, and more in a run of over a million collisions, so that a single miss always shows.
 - A decision that comes before the last sample of any part's window is bad input, and not a refusal.
 - Triggers are handled in the order of their decisions, and ties in the order of the file, or of the collisions if they're random. A file may repeat a collision, which then makes two events.
 - A detector or trigger file is UTF-8. Its lines end in LF, CR LF or a bare CR, and a # starts a comment that ends with its line.

@@ -114,9 +114,12 @@ fn miss_table(parts: [Part], trials: [Trial]) -> Text {
   unicode.format_table(rows, [:right, :right, :right, :left, :right, :right, :right])
 }
 
+// Has four decimal places, or as many as it takes for a single collision to show.
 fn percent_text(missed: Int, collisions: Int) -> Text {
+  // Each collision is at least 1 / 10^digits of the run, and a percentage moves the point by two.
+  digits = "{collisions - 1}".size
   percent = 100.0 * F64(missed) / F64(collisions)
-  "{percent.to_fixed(4)}%"
+  "{percent.to_fixed(max(digits - 2, 4))}%"
 }
 
 // Returns a row for each part that has been at fault, the most often first.
