@@ -51,6 +51,8 @@ pub fn parse(text: Str, min_delay: Ticks) -> List<Trigger> {
 
   var triggers = List<Trigger>()
   input.each_row(text, row => {
+    invariant every trigger in triggers { trigger.decision >= trigger.collision + min_delay }
+
     if row.words.size != 2 { fail row.invalid("expected: collision decision") }
     collision = row.number(0, "collision", 0, max_tick)
     decision = row.number(1, "decision", 0, max_tick)
