@@ -44,7 +44,7 @@ pub fn Inbox.receive(edit self, tick: Int, row: [u16]) {
   claim every other in tick - @depth() + 1..tick + @depth() {
     if (old self).holds(other) { @holds(other) }
   } by {
-    // Ticks that are less than a turn apart have different slots.
+    // Ticks that are less than a turn apart have different slots, whichever comes first.
     if other < tick { slots.slots_differ(other, tick, @depth()) }
     if other > tick { slots.slots_differ(tick, other, @depth()) }
   }
@@ -75,6 +75,7 @@ pub fn Inbox.copy_window(self, window: Span, edit out: List<u16>) {
 
   var tick = window.start
   while tick < window.end {
+    // The window's rows before `tick` have been copied.
     invariant out == old out + @rows(window.start, tick)
 
     slot = tick.floor_mod(@ticks.size)

@@ -37,6 +37,8 @@ pub fn Lane.read_out(edit self, part: Part, orders: [Order], gates: ProofOnly<Li
   for index, order in orders {
     // Each order takes the lane from one gate's state to the next.
     invariant @is_in_step(gates[index]) and part == gates[index].parts[@part]
+
+    // And it adds its own block, after those of the orders before it.
     invariant has_blocks(@blocks, part, @source(), orders[..index])
 
     proof gate.order_is_sound(gates[index], order, gates[index + 1], @part)
