@@ -1,10 +1,11 @@
 # Notes
 
 ## Open questions about the spec
-- **What does a pin do when the ring comes round to it?** Here it never gets that far. A ring is a plain circular buffer that never pauses, and a link's speed is known, so a trigger is refused at once if any of its samples couldn't be sent in time. That is what "lacked room" means. Chips that step over their pinned cells would miss fewer collisions at the same depth, and aren't simulated.
+- **What does a pin do when the ring comes round to it?** Here it never gets that far. A ring is a plain circular buffer that never pauses, and a link's speed is known, so a trigger is refused at once if any of its samples couldn't be sent in time. That is what "lacked room" means. So even a lone trigger can be refused: the example's endcap, with a 16-tick window decided 100 ticks after its collision, needs a depth of 184, where 104 would hold the window. Chips that step over their pinned cells would miss fewer collisions at the same depth, and aren't simulated.
 - **Is a window the same for every channel?** Here each part of the detector has its own number of samples before and after the collision, since slow detectors need longer windows.
 - **Which collisions count?** Only those that a trigger asks to keep. The fraction missed is the refused triggers out of all triggers.
 - **Does a sample's size depend on its value?** Here it doesn't. There's no zero suppression, compression or header, so a channel is at fault because of its window and its link, and never because it's noisy.
+- **Must the rings record samples that no trigger wants?** Here they do, for up to one turn before each trigger, so that a late link would really find its sample overwritten. That takes minutes when rings are deep and triggers are rare. Making a sample only when it's read would take seconds, but the rings would then store nothing.
 
 ## Rules that must always hold
 1. An accepted event contains exactly its window from every channel, even when it overlaps another.

@@ -27,11 +27,15 @@ Simulates the readout buffers of a particle detector. Every channel records into
 
 A depth is the samples that each ring holds. Channels are named `part/link/channel`, and a row lists those that were at fault at least once. Several parts can be at fault in one refusal, so `sole cause` counts the refusals in which a part was the only one.
 
-That takes about a second for each depth on four cores, and 4 bytes of memory for each sample of depth in each channel. `--timing-only` moves no samples, and finds the same misses at about ten million collisions a second:
+That takes a second or two for each depth on four cores. The rings go on recording between triggers, so deep rings with rare triggers take much longer: `sweep 32768 --spacing 40000` takes over a minute and a half. `--timing-only` moves no samples, and finds the same misses at about ten million collisions a second, whatever the depth:
 
     tmp/readout sweep 384 512 640 --timing-only --collisions 10000000
 
-A run keeps all its triggers in memory, which takes 30 to 40 bytes for each collision.
+A run needs memory for:
+- **Its triggers:** 30 to 50 bytes for each collision on four cores. More cores try more depths at once, at about 8 bytes more for each.
+- **Its rings,** if it moves samples: for each sample of depth, 4 bytes in each channel and 8 in each link. That's 17 GB for the example at a depth of a million.
+
+Nothing checks that the machine has that much. A system that promises more than it has, as Linux does, may kill the run, and a sweep prints nothing until all its depths are done.
 
 ## Looking closer
 `trace` lists each trigger's verdict as CSV. A refusal names a buffer, and the tick of a sample that it had lost or would lose.
