@@ -85,7 +85,7 @@ These hold for every detector, depth and list of triggers that the program takes
 
 **Proved, for the results** (src/report.stet, src/tally.stet and src/sweep.stet):
 - A line of a trace says `accepted` exactly when the trigger can be. Otherwise its cause, buffer and sample are those of a real fault.
-- Every depth is tried on the same triggers, and the collisions kept and missed add up to those offered.
+- Each result of a sweep is counted from the same triggers, and its collisions kept and missed add up to those offered.
 - Counting a refusal adds to the blame of just the parts that it names, under the right cause and for the right channels.
 
 **Also checked on every run that moves samples,** which stops with a panic if one fails. These are proved not to fail, and the proofs don't rely on them:
@@ -93,6 +93,7 @@ These hold for every detector, depth and list of triggers that the program takes
 - No link reads a sample that has been overwritten, and no sample arrives twice.
 
 **Only tested:**
+- That each command simulates the depth and the detector that you asked for, and that a sweep's `missed` is the number of triggers refused there. The proofs above hold for whichever depth and detector the simulation is given.
 - Turning events and counts into the text of `events` and `sweep`, and writing any command's lines out. All three commands are compared with a plain detector that's played tick by tick and bit by bit (src/model.tests).
 - The counts of samples in events and samples sent, that a sweep's blame is the total over all its refusals, and that it checks as many events as it kept. These are compared with that model too.
 - That a trace names the first part at fault, when there are several.
