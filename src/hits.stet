@@ -1,0 +1,60 @@
+// Which samples of a suppressed link are hits. Each sample has a draw, which is a hash of the seed,
+// its channel's name and its tick, and it's a hit if that's below its channel's threshold. Nothing
+// is remembered, so it doesn't matter who asks, how often or in what order.
+
+// A channel's chance of a hit, in millionths. That's a percentage with four decimal places.
+pub const full_occupancy = 1_000_000
+pub type Occupancy = Int where 0 <= it <= full_occupancy
+
+const draws = 1 << 31  // A draw is less than this.
+
+pub type Hits {
+  key: u64,               // a hash of the seed and the link's name
+  thresholds: List<u32>,  // for each channel
+}
+
+pub fn Hits.new(seed: Int, part_name: Str, link: Size, occupancies: [Occupancy]) -> Hits {
+  thresholds = occupancies.map(occupancy => u32(occupancy * draws / full_occupancy))
+  Hits { key: link_key(seed, part_name, link), thresholds }
+}
+
+pub fn Hits.channels(self) -> Size { @thresholds.size }
+
+pub inline fn Hits.is_hit(self, tick: Int, channel: Size) -> Bool {
+  require channel < @channels()
+
+  draw(@row_key(tick), channel) < @thresholds[channel]
+}
+
+// Counts one tick's hits, in all the channels.
+pub simd fn Hits.count(self, tick: Int) -> Int {
+  key = @row_key(tick)
+  var total = u32(0)
+  for channel, threshold in @thresholds { total +%= u32(draw(key, channel) < threshold) }
+  total
+}
+
+fn link_key(seed: Int, part_name: Str, link: Size) -> u64 {
+  var key = mix(u64.wrap(seed), 1)
+  for byte in part_name.bytes { key = mix(key, byte) }
+  mix(mix(key, '/'), u64(link))
+}
+
+inline fn Hits.row_key(self, tick: Int) -> u64 { mix(@key, u64.wrap(tick)) }
+
+// This is SplitMix64's output for that step of that seed.
+inline fn mix(seed: u64, step: u64) -> u64 {
+  var hash = seed +% step *% 0x9e37_79b9_7f4a_7c15
+  hash = (hash ^ (hash >> 30)) *% 0xbf58_476d_1ce4_e5b9
+  hash = (hash ^ (hash >> 27)) *% 0x94d0_49bb_1331_11eb
+  hash ^ (hash >> 31)
+}
+
+// It works in 32 bits, which is quick to vectorize. With only half of the key, some rows would be
+// shifted copies of others.
+inline fn draw(row_key: u64, channel: Size) -> u32 {
+  var hash = u32.wrap(row_key) +% u32.wrap(channel) *% 0x9e37_79b9
+  hash = (hash ^ (hash >> 16)) *% 0x21f0_aaad +% u32.wrap(row_key >> 32)
+  hash = (hash ^ (hash >> 15)) *% 0x735a_2d97
+  hash >> 1
+}
