@@ -1,4 +1,5 @@
 // The layout of a detector: its parts, their channels, and the links that those share.
+import ./hits { Hits }
 import ./input
 
 // These limits are far beyond any real readout. They keep the arithmetic within 64 bits.
@@ -11,16 +12,25 @@ pub type SampleBits = Int where 1 <= it <= 16
 pub type Rate = Int where 1 <= it <= max_rate
 pub type Ticks = Int where 0 <= it <= max_ticks
 
-// A group of identical links, with the channels on them.
+// A group of links that are built alike, with the channels on them.
 pub data Part {
   name: Text,
   links: Count,
   channels: Count,  // on each link
   bits: SampleBits,
-  rate: Rate,     // the bits that each link sends in a tick
-  before: Ticks,  // the samples that a window has before its collision
-  after: Ticks,   // and after it
+  rate: Rate,             // the bits that each link sends in a tick
+  before: Ticks,          // the samples that a window has before its collision
+  after: Ticks,           // and after it
+  hits: List<Hits> = [],  // for each link, if the part is suppressed
 }
+  where hits.is_empty()
+    or (hits.size == links and every link in hits { link.channels() == channels })
+
+// Whether its links send only their hits.
+pub fn Part.is_suppressed(self) -> Bool { not @hits.is_empty() }
+
+// A channel's name, which is also its ring's. Links and channels are numbered from 0.
+pub fn Part.channel_name(self, link: Int, channel: Int) -> Text { "{@name}/{link}/{channel}" }
 
 pub fn Part.window_size(self) -> Int { @before + 1 + @after }
 

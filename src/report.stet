@@ -6,9 +6,6 @@ import ./gate { Depth, Fault, Gate, Verdict }
 import ./sweep { Trial }
 import ./triggers { Trigger }
 
-// A channel's name, which is also its ring's. Links and channels are numbered from 0.
-fn channel_name(part: Part, link: Int, channel: Int) -> Text { "{part.name}/{link}/{channel}" }
-
 const trace_header = "collision,decision,verdict,buffer,sample\n"
 
 pub fn write_trace<E>(parts: [Part], depth: Depth, offered: [Trigger], add: fn([u8]) fails E) {
@@ -60,7 +57,7 @@ fn trace_line(parts: [Part], trigger: Trigger, verdict: Verdict) -> Text {
     :accepted(_) => "accepted,,"
     :refused(faults) => {
       fault = faults[0]
-      "{fault.cause.name},{channel_name(parts[fault.part], 0, fault.channel)},{fault.tick}"
+      "{fault.cause.name},{parts[fault.part].channel_name(0, fault.channel)},{fault.tick}"
     }
   }
 
@@ -78,7 +75,7 @@ pub fn write_event<E>(parts: [Part], event: Event, add: fn([u8]) fails E) {
     channels = block.part.channels
     for channel in 0..channels {
       line.clear()
-      line.add("{event.collision},{channel_name(block.part, block.link, channel)},")
+      line.add("{event.collision},{block.part.channel_name(block.link, channel)},")
       line.add("{block.window.start},{block.samples[channel]}")
       for row in 1..block.window.size() { line.add(" {block.samples[row * channels + channel]}") }
       line.push('\n')
