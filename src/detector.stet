@@ -34,8 +34,35 @@ pub fn Part.channel_name(self, link: Int, channel: Int) -> Text { "{@name}/{link
 
 pub fn Part.window_size(self) -> Int { @before + 1 + @after }
 
-// The bits that one tick's samples take on a link.
-pub fn Part.row_bits(self) -> Int { @channels * @bits }
+// The fewest bits that can number a link's channels.
+pub fn Part.address_bits(self) -> Int {
+  claim 0 <= result <= 20 and @channels <= 1 << result
+  claim result == 0 or @channels > 1 << (result - 1)
+
+  (@channels - 1).bit_width()
+}
+
+// The bits that a sample takes on a link, if it's sent.
+pub fn Part.sample_bits(self) -> Int {
+  if @is_suppressed() { @bits + @address_bits() } else { @bits }
+}
+
+// Counts the samples that a link sends of the ticks from start up to end.
+pub fn Part.count_sent(self, link: Size, start: Int, end: Int) -> Int {
+  require link < @links, start <= end
+  claim result == @sent_in_rows(link, start, end)
+
+  if not @is_suppressed() { return (end - start) * @channels }
+  var total = 0
+  for tick in start..end { total += @hits[link].count(tick) }
+  total
+}
+
+// Each link of a suppressed part has its own queue. Another part's links all send the same bits at
+// the same times, so link 0's queue stands for them all.
+pub fn Part.queue_count(self) -> Count {
+  if @is_suppressed() { @links } else { 1 }
+}
 
 pub fn channel_count(parts: [Part]) -> Int { parts.sum(part => part.links * part.channels) }
 
@@ -102,4 +129,24 @@ fn is_name(word: Str) -> Bool {
   word.get(0) is some(first)
     and first.is_letter()
     and word.bytes.all(c => c.is_letter() or c.is_digit() or c is '-' | '_')
+}
+
+// The rest of this file says what a link sends, for the claims about its time.
+
+// The samples that it sends of one tick's lowest channels.
+pub spec fn Part.sent_in_row(self, link: Int, tick: Int, channels: Int) -> Int {
+  if @hits.get(link) is some(own) { own.in_row(tick, channels) } else { channels }
+}
+
+// The samples that it sends of the ticks from start up to end.
+pub spec fn Part.sent_in_rows(self, link: Int, start: Int, end: Int) -> Int {
+  if @hits.get(link) is some(own) { own.in_rows(start, end) } else { (end - start) * @channels }
+}
+
+pub spec fn Part.bits_in_rows(self, link: Int, start: Int, end: Int) -> Int {
+  @sent_in_rows(link, start, end) * @sample_bits()
+}
+
+pub spec fn Part.queue_of(self, link: Int) -> Int {
+  if @is_suppressed() { link } else { 0 }
 }

@@ -8,6 +8,12 @@ test "the example has thousands of channels" {
   expect link_count(example()) == 43
 }
 
+test "an address has the fewest bits that can number a link's channels" {
+  sizes = [1, 2, 3, 4, 5, 128, 129, 1_000_000]
+  expect sizes.map(channels => Part { ..example()[0], channels }.address_bits())
+    == [0, 1, 2, 2, 3, 7, 8, 20]
+}
+
 fn problem(text: Str) -> Text {
   _ = parse(text) catch e { return "{e.line_number else 0}: {e.reason}" }
   "none"

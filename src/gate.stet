@@ -8,6 +8,8 @@
 // A link sends samples in the order they were pinned. Within a trigger, that's the oldest tick
 // first, and within a tick, the lowest channel first. A later trigger can't delay them, so it's
 // known at once whether each will be gone before its ring comes round to it.
+//
+// In a suppressed part, an empty sample takes no bits, but it waits its turn like any other.
 import ./detector { Part, Rate, Ticks, max_ticks }
 import ./triggers { Tick, Trigger }
 import ./windows { Accepted, Neighbors, Span }
@@ -17,14 +19,21 @@ pub type Depth = Int where 1 <= it <= max_ticks
 
 pub type Cause = overwritten | no_room
 
-// On every link of a part, this channel and all those above it can't deliver a window. The channel
-// has lost, or would lose, its sample of this tick.
-pub data Fault { part: Size, cause: Cause, channel: Size, tick: Int }
+// This channel and all those above it can't deliver a window. The channel has lost, or would lose,
+// its sample of this tick.
+pub data Fault {
+  part: Size,
+  link: Size? = none,  // none if it's so on every link of the part
+  cause: Cause,
+  channel: Size,
+  tick: Int,
+}
 
 // An accepted trigger, with what the links need to leave out the samples that it shares.
 pub data Order { trigger: Trigger, neighbors: Neighbors }
 
-// A refusal has a fault for each part that has one, in the detector's order.
+// A refusal has a fault for each part that has one, in the detector's order. But if a suppressed
+// part lacks room, it has one for each link that does.
 pub type Verdict = accepted(Order) | refused(List<Fault>)
 
 pub type Gate {
@@ -32,17 +41,21 @@ pub type Gate {
   pub readonly depth: Depth,
   pub readonly min_delay: Ticks,
   accepted: Accepted,
-  pub readonly clock: Tick,  // when the last accepted trigger was decided
-  backlogs: List<Int>,  // for each part, the pinned bits that each of its links had to send then
+  pub readonly clock: Tick,   // when the last accepted trigger was decided
+  backlogs: List<List<Int>>,  // for each queue of each part, the pinned bits that it had then
 }
   claim @backlogs.size == @parts.size
+  claim every index, part in @parts { @backlogs[index].size == part.queue_count() }
   claim every part in @parts { part.after <= @min_delay }
   // No link ever owes more than it can send in one turn of the rings.
-  claim every index, part in @parts { 0 <= @backlogs[index] <= @depth * part.rate }
+  claim every index, part in @parts {
+    every bits in @backlogs[index] { 0 <= bits <= @depth * part.rate }
+  }
 
 pub fn Gate.new(parts: [Part], depth: Depth) -> Gate {
   claim every collision: Tick { not result.accepted.has(collision) }
-  claim result.parts == parts and result.depth == depth and result.backlogs.all(bits => bits == 0)
+  claim result.parts == parts and result.depth == depth
+  claim every queues in result.backlogs { queues.all(bits => bits == 0) }
   claim result.is_idle() and result.clock == 0
   claim any part in parts { result.min_delay == part.after }
 
@@ -52,7 +65,7 @@ pub fn Gate.new(parts: [Part], depth: Depth) -> Gate {
     min_delay: detector.min_delay(parts),
     accepted: Accepted.new(),
     clock: 0,
-    backlogs: List.filled(parts.size, 0),
+    backlogs: parts.map(part => List.filled(part.queue_count(), 0)),
   }
 }
 
@@ -85,51 +98,95 @@ pub fn Gate.decide(edit self, trigger: Trigger) -> Verdict {
     named.size > 0 and every fault in named { (old self).is_true(fault, request) }
   }
 
-  // It names every part that's at fault, once each and in the detector's order.
+  // It names every link that's at fault, once each and in the detector's order.
   claim if result is :refused(named) {
-    named.map(fault => Int(fault.part))
-      == range_list(0, @parts.size).filter(index => not (old self).can_deliver(index, request))
+    are_in_order(named)
+      and every index in 0..@parts.size { (old self).names_each_link(named, index, request) }
   }
 
   order = Order { trigger, neighbors: @accepted.neighbors(trigger.collision) }
   var faults = List<Fault>()
-  for index in 0..@parts.size {
-    if @find_fault(index, order) is some(fault) { faults.push(fault) }
-  }
+  for index in 0..@parts.size { @add_faults(index, order, edit faults) }
 
   if not faults.is_empty() { return :refused(faults) }
   @pin(order)
   :accepted(order)
 }
 
-fn Gate.find_fault(self, index: Size, order: Order) -> Fault? {
+fn Gate.add_faults(self, index: Size, order: Order, edit faults: List<Fault>) {
   require index < @parts.size, @is_in_turn(order.trigger)
-  claim (result is none) == @can_deliver(index, order)
+
+  part = @parts[index]
+  oldest = windows.window(part, order.trigger.collision).start
+  if oldest + @depth <= order.trigger.decision {
+    faults.push(Fault { part: index, cause: :overwritten, channel: 0, tick: oldest })
+  } else if part.is_suppressed() {
+    for link in 0..part.links {
+      if @find_link_fault(index, link, order) is some(fault) { faults.push(fault) }
+    }
+  } else if @find_part_fault(index, order) is some(fault) {
+    faults.push(fault)
+  }
+}
+
+// Finds where a part that sends every sample lacks room.
+fn Gate.find_part_fault(self, index: Size, order: Order) -> Fault? {
+  require index < @parts.size, @is_in_turn(order.trigger)
+  proved require not @parts[index].is_suppressed(), @has_window(index, order)
+  claim (result is none) == @has_room(index, 0, order)
   claim if result is some(fault) { fault.part == index and @is_true(fault, order) }
 
   part = @parts[index]
   now = order.trigger.decision
-  oldest = windows.window(part, order.trigger.collision).start
-  if oldest + @depth <= now {
-    return Fault { part: index, cause: :overwritten, channel: 0, tick: oldest }
-  }
-
   span = windows.unshared(part, order.trigger.collision, order.neighbors)
   if span.size() == 0 { return none }
 
   // If a link is slower than its channels, it falls further behind with each tick that it sends,
   // and the last is in the most danger. Otherwise the first is.
-  tick = if part.row_bits() > part.rate { span.end - 1 } else { span.start }
-  backlog = backlog_after(@backlogs[index], part.rate, now - @clock, @depth)
-  bits_ahead = backlog + (tick - span.start) * part.row_bits()
+  row_bits = part.channels * part.bits
+  tick = if row_bits > part.rate { span.end - 1 } else { span.start }
+  backlog = backlog_after(@backlogs[index][0], part.rate, now - @clock, @depth)
+  bits_ahead = backlog + (tick - span.start) * row_bits
   spare_bits = (tick + @depth - now) * part.rate - bits_ahead
-  if spare_bits >= part.row_bits() { return none }
+  if spare_bits >= row_bits { return none }
   channel = max(spare_bits, 0) / part.bits
-  prove every lower in 0..channel { @is_never_late(index, order, lower) } by {
-    prove not @is_late(index, order, tick, lower)
+  prove every lower in 0..channel { @is_never_late(index, 0, order, lower) } by {
+    prove not @is_late(index, 0, order, tick, lower)
   }
 
   Fault { part: index, cause: :no_room, channel, tick }
+}
+
+// Finds where a link of a suppressed part lacks room. Any tick can have the most hits, so it tries
+// them all.
+fn Gate.find_link_fault(self, index: Size, link: Size, order: Order) -> Fault? {
+  require index < @parts.size, link < @parts[index].hits.size, @is_in_turn(order.trigger)
+  proved require @has_window(index, order)
+  claim (result is none) == @has_room(index, link, order)
+  claim if result is some(fault) {
+    fault.part == index and fault.link == link and @is_true(fault, order)
+  }
+
+  part = @parts[index]
+  hits = part.hits[link]
+  hit_bits = part.sample_bits()
+  now = order.trigger.decision
+  span = windows.unshared(part, order.trigger.collision, order.neighbors)
+  var bits_ahead = backlog_after(@backlogs[index][link], part.rate, now - @clock, @depth)
+  var found: Fault? = none
+  for tick in span.start..span.end {
+    spare_bits = (tick + @depth - now) * part.rate - bits_ahead
+    row_bits = hits.count(tick) * hit_bits
+    bits_ahead += row_bits
+    if spare_bits >= row_bits { continue }
+
+    // If the samples ahead are still leaving, channel 0 is late even if it's empty.
+    channel = if spare_bits < 0 { 0 } else { hits.channel_of_hit(tick, spare_bits / hit_bits) }
+    if found is some(earlier) and earlier.channel <= channel { continue }
+    found = Fault { part: index, link, cause: :no_room, channel, tick }
+  }
+
+  found
 }
 
 fn Gate.pin(edit self, order: Order) {
@@ -140,16 +197,13 @@ fn Gate.pin(edit self, order: Order) {
   now = order.trigger.decision
   spec before = self
   for index, part in @parts {
-    invariant @backlogs.size == @parts.size
-    invariant every i in 0..@parts.size {
-      @backlogs[i] == if i < index { before.bits_with(i, order) } else { before.backlogs[i] }
-    }
-
-    proof fragment_fits(before, index, order)
-
     span = windows.unshared(part, order.trigger.collision, order.neighbors)
-    backlog = backlog_after(@backlogs[index], part.rate, now - @clock, @depth)
-    @backlogs[index] = backlog + span.size() * part.row_bits()
+    for queue, edit bits in @backlogs[index] {
+      proof fragment_fits(before, index, queue, order)
+
+      added = part.count_sent(queue, span.start, span.end) * part.sample_bits()
+      bits = backlog_after(bits, part.rate, now - @clock, @depth) + added
+    }
   }
 
   @clock = now
@@ -167,9 +221,9 @@ fn backlog_after(bits: Int, rate: Rate, ticks: Int, depth: Depth) -> Int {
 
 // The rest of this file defines the terms of the claims above, one sample at a time.
 
-// What each of a part's links still has to send as a tick begins.
-spec fn Gate.queued_bits(self, index: Int, now: Int) -> Int {
-  max(@backlogs[index] - (now - @clock) * @parts[index].rate, 0)
+// What one of a part's queues still has to send as a tick begins.
+spec fn Gate.queued_bits(self, index: Int, queue: Int, now: Int) -> Int {
+  max(@backlogs[index][queue] - (now - @clock) * @parts[index].rate, 0)
 }
 
 spec fn Gate.fragment(self, index: Int, order: Order) -> Span {
@@ -179,38 +233,75 @@ spec fn Gate.fragment(self, index: Int, order: Order) -> Span {
 spec fn Gate.is_overwritten(self, tick: Int, now: Int) -> Bool { tick + @depth <= now }
 
 // Whether a sample of the fragment would still be waiting when its ring came round to it.
-spec fn Gate.is_late(self, index: Int, order: Order, tick: Int, channel: Int) -> Bool {
+spec fn Gate.is_late(self, index: Int, queue: Int, order: Order, tick: Int, channel: Int) -> Bool {
   part = @parts[index]
   now = order.trigger.decision
-  place_in_line = (tick - @fragment(index, order).start) * part.channels + channel + 1
-  @queued_bits(index, now) + place_in_line * part.bits > (tick + @depth - now) * part.rate
+
+  // These have to leave first: the samples ahead of it, and itself unless it's empty.
+  samples = part.sent_in_rows(queue, @fragment(index, order).start, tick)
+    + part.sent_in_row(queue, tick, channel + 1)
+  @queued_bits(index, queue, now) + samples * part.sample_bits() > (tick + @depth - now) * part.rate
 }
 
-spec fn Gate.is_never_late(self, index: Int, order: Order, channel: Int) -> Bool {
+spec fn Gate.is_never_late(self, index: Int, queue: Int, order: Order, channel: Int) -> Bool {
   span = @fragment(index, order)
-  every tick in span.start..span.end { not @is_late(index, order, tick, channel) }
+  every tick in span.start..span.end { not @is_late(index, queue, order, tick, channel) }
+}
+
+spec fn Gate.has_window(self, index: Int, order: Order) -> Bool {
+  not @is_overwritten(order.trigger.collision - @parts[index].before, order.trigger.decision)
+}
+
+spec fn Gate.has_room(self, index: Int, queue: Int, order: Order) -> Bool {
+  every channel in 0..@parts[index].channels { @is_never_late(index, queue, order, channel) }
 }
 
 spec fn Gate.can_deliver(self, index: Int, order: Order) -> Bool {
-  part = @parts[index]
-  not @is_overwritten(order.trigger.collision - part.before, order.trigger.decision)
-    and every channel in 0..part.channels { @is_never_late(index, order, channel) }
+  @has_window(index, order)
+    and every queue in 0..@parts[index].queue_count() { @has_room(index, queue, order) }
 }
 
 spec fn Gate.is_true(self, fault: Fault, order: Order) -> Bool {
   if fault.part >= @parts.size { return false }
   part = @parts[fault.part]
   span = @fragment(fault.part, order)
+  queue = fault.link else 0
   fault.channel < part.channels
+    and queue < part.queue_count()
+    and (fault.link is not none) == (part.is_suppressed() and fault.cause is :no_room)
     and windows.is_in_window(part, order.trigger.collision, fault.tick)
     and match fault.cause {
       :overwritten => fault.channel == 0 and @is_overwritten(fault.tick, order.trigger.decision)
-      :no_room => span.start <= fault.tick < span.end
+      :no_room => @has_window(fault.part, order)
+        and span.start <= fault.tick < span.end
         and (every channel in fault.channel..part.channels {
-          @is_late(fault.part, order, fault.tick, channel)
+          @is_late(fault.part, queue, order, fault.tick, channel)
         })
-        and (every channel in 0..fault.channel { @is_never_late(fault.part, order, channel) })
+        and (every channel in 0..fault.channel {
+          @is_never_late(fault.part, queue, order, channel)
+        })
+        and (not part.is_suppressed() or every tick in span.start..fault.tick {
+          not @is_late(fault.part, queue, order, tick, fault.channel)
+        })
     }
+}
+
+// Whether some fault covers each of the part's links that can't deliver the order.
+spec fn Gate.names_each_link(self, faults: [Fault], index: Int, order: Order) -> Bool {
+  every queue in 0..@parts[index].queue_count() {
+    (@has_window(index, order) and @has_room(index, queue, order))
+      or any fault in faults { fault.part == index and (fault.link else queue) == queue }
+  }
+}
+
+// Whether the faults are in the detector's order, and no two cover the same link.
+spec fn are_in_order(faults: [Fault]) -> Bool {
+  every at in 1..faults.size { faults[at - 1].is_before(faults[at]) }
+}
+
+spec fn Fault.is_before(self, other: Fault) -> Bool {
+  @part < other.part
+    or (@part == other.part and @link is some(low) and other.link is some(high) and low < high)
 }
 
 // Whether this gate is `before`, with the order's fragment added to every link's queue.
@@ -223,13 +314,15 @@ spec fn Gate.has_pinned(self, before: Gate, order: Order) -> Bool {
       @accepted.has(collision)
         == (before.accepted.has(collision) or collision == order.trigger.collision)
     })
-    and every index in 0..@parts.size { @backlogs[index] == before.bits_with(index, order) }
+    and every index, queues in @backlogs {
+      every queue, bits in queues { bits == before.bits_with(index, queue, order) }
+    }
 }
 
-spec fn Gate.bits_with(self, index: Int, order: Order) -> Int {
-  part = @parts[index]
+spec fn Gate.bits_with(self, index: Int, queue: Int, order: Order) -> Int {
   span = @fragment(index, order)
-  @queued_bits(index, order.trigger.decision) + (span.end - span.start) * part.channels * part.bits
+  @queued_bits(index, queue, order.trigger.decision)
+    + @parts[index].bits_in_rows(queue, span.start, span.end)
 }
 
 // The same terms for a trigger, for the claims about what's printed.
@@ -259,11 +352,11 @@ pub spec fn Gate.is_true_of(self, fault: Fault, trigger: Trigger) -> Bool {
 
 // The terms below are for the proofs about the links, which have to keep in step with the gate.
 
-// When a part's links will have sent all that's pinned, in the times that one bit takes.
-pub spec fn Gate.busy_until(self, index: Int) -> Int {
-  require 0 <= index < @parts.size
+// When a link will have sent all that's pinned, in the times that one bit takes.
+pub spec fn Gate.busy_until(self, index: Int, link: Int) -> Int {
+  require 0 <= index < @parts.size, 0 <= link < @parts[index].links
 
-  @clock * @parts[index].rate + @backlogs[index]
+  @clock * @parts[index].rate + @backlogs[index][@parts[index].queue_of(link)]
 }
 
 // Whether the window of any accepted trigger has this tick.
@@ -274,8 +367,9 @@ pub spec fn Gate.has_asked_for(self, part: Part, tick: Int) -> Bool {
 }
 
 pub spec fn Gate.is_idle(self) -> Bool {
-  (every collision: Tick { not @accepted.has(collision) })
-    and every index in 0..@parts.size { @busy_until(index) == 0 }
+  (every collision: Tick { not @accepted.has(collision) }) and every index, part in @parts {
+    every link in 0..part.links { @busy_until(index, link) == 0 }
+  }
 }
 
 // Whether this gate is what `before` became by accepting the order.
@@ -293,26 +387,26 @@ pub spec fn is_history(gates: [Gate], orders: [Order]) -> Bool {
     and every index, order in orders { gates[index + 1].follows(gates[index], order) }
 }
 
-// What the links of a part can count on when they're given an order.
-pub proof fn order_is_sound(before: Gate, order: Order, after: Gate, index: Size) {
-  require after.follows(before, order), index < before.parts.size
+// What a link can count on when it's given an order.
+pub proof fn order_is_sound(before: Gate, order: Order, after: Gate, index: Size, link: Size) {
+  require after.follows(before, order), index < before.parts.size, link < before.parts[index].links
 
   spec part = before.parts[index]
   spec now = order.trigger.decision
   spec window = windows.window(part, order.trigger.collision)
   spec fragment = windows.unshared(part, order.trigger.collision, order.neighbors)
-  spec row_bits = part.channels * part.bits
-  spec begins = max(before.busy_until(index), now * part.rate)
+  spec begins = max(before.busy_until(index, link), now * part.rate)
   claim after.parts == before.parts and after.depth == before.depth
   claim before.clock <= now and after.clock == now
 
   // The whole window is in the rings, and each new row can leave while it's still there.
   claim now - before.depth < window.start and window.end <= now + 1
-  claim after.busy_until(index) == begins + (fragment.end - fragment.start) * row_bits
+  claim after.busy_until(index, link)
+    == begins + part.bits_in_rows(link, fragment.start, fragment.end)
   claim every tick in fragment.start..fragment.end {
-    begins + (tick - fragment.start + 1) * row_bits <= (tick + before.depth) * part.rate
+    begins + part.bits_in_rows(link, fragment.start, tick + 1) <= (tick + before.depth) * part.rate
   } by {
-    prove before.is_never_late(index, order, part.channels - 1)
+    prove before.is_never_late(index, part.queue_of(link), order, part.channels - 1)
   }
 
   // The fragment is just what no earlier order has asked for.
@@ -328,13 +422,14 @@ pub proof fn order_is_sound(before: Gate, order: Order, after: Gate, index: Size
 }
 
 // If the fragment's last sample is on time, the whole queue is gone within a turn of the rings.
-proof fn fragment_fits(gate: Gate, index: Size, order: Order) {
-  require index < gate.parts.size, gate.is_in_turn(order.trigger), gate.can_deliver(index, order)
-  claim 0 <= gate.bits_with(index, order) <= gate.depth * gate.parts[index].rate
+proof fn fragment_fits(gate: Gate, index: Size, queue: Size, order: Order) {
+  require index < gate.parts.size, queue < gate.parts[index].queue_count()
+  require gate.is_in_turn(order.trigger), gate.can_deliver(index, order)
+  claim 0 <= gate.bits_with(index, queue, order) <= gate.depth * gate.parts[index].rate
 
   span = gate.fragment(index, order)
   if span.start < span.end {
-    prove gate.is_never_late(index, order, gate.parts[index].channels - 1)
-    prove not gate.is_late(index, order, span.end - 1, gate.parts[index].channels - 1)
+    prove gate.is_never_late(index, queue, order, gate.parts[index].channels - 1)
+    prove not gate.is_late(index, queue, order, span.end - 1, gate.parts[index].channels - 1)
   }
 }

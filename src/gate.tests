@@ -1,3 +1,4 @@
+import ./hits { Hits, full_occupancy }
 import ./model
 
 // A link takes four ticks to send one tick's samples, a channel in each.
@@ -51,6 +52,39 @@ test "a trigger that one part refuses pins nothing in another" {
     == [[overwritten(1, 2)], []]
 }
 
+// Suppresses a part. Each link is a pattern such as "-x", where x is a channel that's always hit.
+fn suppressed(part: Part, links: [Str]) -> Part {
+  hits = List.filled_by(links.size, link => {
+    Hits.new(1, part.name, link, links[link].bytes.map(c => if c == 'x' {
+      full_occupancy
+    } else {
+      0
+    }))
+  })
+
+  Part { ..part, links: links.size, channels: links[0].size, hits }
+}
+
+fn link_lacks_room(link: Size, channel: Size, tick: Int) -> Fault {
+  Fault { ..no_room(0, channel, tick), link }
+}
+
+test "a hit takes its bits and an address, and each link has its own queue" {
+  // A hit takes a tick, so tick 11's samples leave in tick 12 on link 1, and in 14 to 16 on link 2.
+  parts = [suppressed(Part { ..slow, bits: 6 }, ["----", "--x-", "x-xx"])]
+  expect faults(parts, 6, [(10, 11)]) == [[]]
+  expect faults(parts, 5, [(10, 11)]) == [[link_lacks_room(2, 3, 11)]]
+  expect faults(parts, 2, [(10, 11)]) == [[link_lacks_room(2, 0, 11)]]
+  expect faults(parts, 2, [(10, 12)]) == [[overwritten(0, 10)]]
+}
+
+test "an empty sample is late only if what's ahead of it is" {
+  // The first trigger's hit leaves in tick 104, the last in which tick 95's samples can.
+  parts = [suppressed(Part { ..slow, bits: 7, rate: 2, after: 0 }, ["-x"])]
+  expect faults(parts, 10, [(100, 101), (94, 102), (95, 102)])
+    == [[], [link_lacks_room(0, 0, 94)], [link_lacks_room(0, 1, 95)]]
+}
+
 test "the largest numbers don't overflow" {
   huge = Part { ..slow, channels: 1_000_000, bits: 16, rate: 1_000_000_000, after: 99_999_999 }
   last = 1_000_000_000_000_000_000
@@ -62,34 +96,33 @@ fn faults_in(world: model.World) -> List<List<Fault>> {
   faults(world.parts, world.depth, world.triggers.map(each => (each.collision, each.decision)))
 }
 
-// Checks that a part's fault blames just the channels that the model saw fail, for the same cause.
-fn check_part(index: Int, part: Part, found: Fault?, outcome: model.Outcome) {
-  gone = outcome.overwritten.filter(sample => sample.channel.part == index)
-  failed = if gone.is_empty() {
-    outcome.lost.filter(each => each.channel.part == index)
-  } else {
-    gone
-  }
-
-  expect (found is none) == failed.is_empty()
-  fault = found else return
-  expect fault.cause == if gone.is_empty() { Cause.no_room } else { Cause.overwritten }
+// Checks that a part's faults blame just the channels that the model saw fail, for the same cause.
+fn check_part(index: Int, part: Part, found: [Fault], outcome: model.Outcome) {
+  failure = outcome.failure_in(index)
+  expect found.is_empty() == (failure is none)
+  model.Failure { is_overwritten, samples } = failure else return
   for link in 0..part.links {
-    named = model.Channel { part: index, link, channel: fault.channel }
-    expect failed.has(model.Sample { channel: named, tick: fault.tick })
+    failed = samples.filter(sample => sample.channel.link == link)
+    own = found.filter(fault => (fault.link else link) == link)
+    expect own.size == Int(not failed.is_empty())
+    fault = own.first() else continue
+    expect fault.cause == if is_overwritten { Cause.overwritten } else { Cause.no_room }
+    expect (fault.link is none) == (is_overwritten or part.hits.is_empty())
+    ticks = failed.filter(each => each.channel.channel == fault.channel).map(each => each.tick)
+    expect if fault.link is none { ticks.has(fault.tick) } else { ticks.min() == fault.tick }
     for channel in 0..part.channels {
-      has_failed = failed.any(each => each.channel == model.Channel { ..named, channel })
-      expect has_failed == (channel >= fault.channel)
+      expect failed.any(each => each.channel.channel == channel) == (channel >= fault.channel)
     }
   }
 }
 
 test "the gate refuses what a tick-by-tick model can't deliver, and nothing else" (seed: Int) {
-  world = model.random_world(seed)
-  outcomes = model.run(world).outcomes
-  for number, found in faults_in(world) {
-    for index, part in world.parts {
-      check_part(index, part, found.filter(fault => fault.part == index).first(), outcomes[number])
+  for world in model.worlds(seed) {
+    outcomes = model.run(world).outcomes
+    for number, found in faults_in(world) {
+      for index, part in world.parts {
+        check_part(index, part, found.filter(fault => fault.part == index), outcomes[number])
+      }
     }
   }
 }
@@ -101,4 +134,14 @@ test "the random worlds reach every kind of verdict" {
   for cause in Cause.all {
     expect verdicts.count(found => found.any(fault => fault.cause == cause)) > 300
   }
+}
+
+test "the suppressed worlds reach every kind of verdict" {
+  verdicts =
+    List.filled_by(200, seed => seed).flat_map(seed => faults_in(model.suppressed_world(seed)))
+  expect verdicts.count(found => found.is_empty()) > 500
+  expect verdicts.count(found => found.count(fault => fault.link is not none) > 1) > 100
+  expect verdicts.count(found => found.any(fault => fault.link is not none and fault.channel > 0))
+    > 100
+  expect verdicts.count(found => found.any(fault => fault.cause is :overwritten)) > 300
 }

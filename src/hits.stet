@@ -28,10 +28,27 @@ pub inline fn Hits.is_hit(self, tick: Int, channel: Size) -> Bool {
 
 // Counts one tick's hits, in all the channels.
 pub simd fn Hits.count(self, tick: Int) -> Int {
+  claim result == @in_row(tick, @channels())
+
   key = @row_key(tick)
   var total = u32(0)
   for channel, threshold in @thresholds { total +%= u32(draw(key, channel) < threshold) }
   total
+}
+
+// Returns the channel of a tick's hit that has this many hits below it.
+pub fn Hits.channel_of_hit(self, tick: Int, hits_below: Int) -> Size {
+  proved require 0 <= hits_below < @in_row(tick, @channels())
+  claim result < @channels() and @has(tick, result) and @in_row(tick, result) == hits_below
+
+  var passed = 0
+  for channel in 0..@channels() {
+    if not @is_hit(tick, channel) { continue }
+    if passed == hits_below { return channel }
+    passed += 1
+  }
+
+  panic("the tick has fewer hits")
 }
 
 fn link_key(seed: Int, part_name: Str, link: Size) -> u64 {
@@ -57,4 +74,32 @@ inline fn draw(row_key: u64, channel: Size) -> u32 {
   hash = (hash ^ (hash >> 16)) *% 0x21f0_aaad +% u32.wrap(row_key >> 32)
   hash = (hash ^ (hash >> 15)) *% 0x735a_2d97
   hash >> 1
+}
+
+// Whether a sample is a hit. A proof's numbers have no limit, so it covers more than `is_hit`.
+pub spec fn Hits.has(self, tick: Int, channel: Int) -> Bool {
+  opaque
+  Int.min_value() <= tick <= Int.max_value()
+    and 0 <= channel < @thresholds.size
+    and @is_hit(tick, channel)
+}
+
+// The hits that a tick has in its lowest channels.
+pub spec fn Hits.in_row(self, tick: Int, channels: Int) -> Int {
+  decreases channels
+  claim 0 <= result <= max(channels, 0)
+
+  if channels <= 0 { 0 } else { @in_row(tick, channels - 1) + Int(@has(tick, channels - 1)) }
+}
+
+// The hits of every channel in the ticks from start up to end.
+pub spec fn Hits.in_rows(self, start: Int, end: Int) -> Int {
+  decreases end - start
+  claim result >= 0
+
+  if end <= start {
+    0
+  } else {
+    @in_rows(start, end - 1) + @in_row(end - 1, @thresholds.size)
+  }
 }

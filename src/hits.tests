@@ -8,6 +8,11 @@ test "a count is of the channels that are hit" (seed: Int, tick: Int, levels: Li
     == List.filled_by(levels.size, channel => hits.is_hit(tick, channel)).count(is_hit => is_hit)
 }
 
+test "hits are numbered from the lowest channel up" {
+  hits = Hits.new(1, "a", 0, [0, full_occupancy, 0, 0, full_occupancy, full_occupancy])
+  expect [0, 1, 2].map(below => hits.channel_of_hit(9, below)) == [1, 4, 5]
+}
+
 test "0% has no hits, and 100% has nothing else" (seed: Int, tick: Int) {
   expect uniform(seed, "a", 0, 100, 0).count(tick) == 0
   expect uniform(seed, "a", 0, 100, full_occupancy).count(tick) == 100

@@ -41,7 +41,7 @@ pub fn Lane.read_out(edit self, part: Part, orders: [Order], gates: ProofOnly<Li
     // And it adds its own block, after those of the orders before it.
     invariant has_blocks(@blocks, part, @source(), orders[..index])
 
-    proof gate.order_is_sound(gates[index], order, gates[index + 1], @part)
+    proof gate.order_is_sound(gates[index], order, gates[index + 1], @part, 0)
     @fetch(part, order, proof_only(gates[index]), proof_only(gates[index + 1]))
     window = windows.window(part, order.trigger.collision)
     proof inbox.rows_are_true(@inbox, @source(), window.start, window.end)
@@ -62,7 +62,7 @@ fn Lane.fetch(
   claim @is_in_step(after)
   claim @part == old @part and @link.is_wired_like(old @link) and @blocks == old @blocks
 
-  proof gate.order_is_sound(before, order, after, @part)
+  proof gate.order_is_sound(before, order, after, @part, 0)
   fragment = windows.unshared(part, order.trigger.collision, order.neighbors)
   transfer(edit @link, edit @inbox, order.trigger.decision, fragment)
 }
@@ -103,7 +103,7 @@ pub spec fn Lane.is_in_step(self, decider: Gate) -> Bool {
   if @part >= decider.parts.size { return false }
   part = decider.parts[@part]
   @link.serves(part, @link.rings.source.link, decider.depth)
-    and @link.busy_until() == decider.busy_until(@part)
+    and @link.busy_until() == decider.busy_until(@part, 0)
     and @inbox.channels == part.channels
     and @inbox.depth() == decider.depth
     and @inbox.is_true_to(@source())

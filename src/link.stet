@@ -21,7 +21,7 @@ pub fn Link.new(part: Part, number: Size, depth: Depth) -> Link {
   claim result.serves(part, number, depth) and result.busy_until() == 0
 
   rings = Rings.new(Source { link: number, bits: part.bits }, part.channels, depth)
-  Link { rings, row_bits: part.row_bits(), rate: part.rate, now: 0, bits_used: 0 }
+  Link { rings, row_bits: part.channels * part.bits, rate: part.rate, now: 0, bits_used: 0 }
 }
 
 // Sends a fragment, which is the samples that one trigger has pinned, after all earlier ones. Each

@@ -1,12 +1,27 @@
 // A slow and obvious detector for the tests to compare with. Every channel has its own ring, every
 // tick is played, and links send a bit at a time. It finds out whether a trigger fits by trying it
-// on a copy of itself, and shares no logic with the program.
+// on a copy of itself, and shares no logic with the program. It takes `Hits.is_hit` as given.
 import random
 import ./detector { Part }
+import ./hits { Hits, Occupancy }
 import ./triggers { Trigger }
 
 pub data Channel { part: Int, link: Int, channel: Int }
 pub data Sample { channel: Channel, tick: Int }
+
+pub fn Sample.is_empty(self, parts: [Part]) -> Bool {
+  hits = parts[@channel.part].hits.get(@channel.link) else return false
+  not hits.is_hit(@tick, @channel.channel)
+}
+
+fn Sample.bits(self, parts: [Part]) -> Int {
+  part = parts[@channel.part]
+  if part.hits.is_empty() { return part.bits }
+  if @is_empty(parts) { return 0 }
+  var address = 0
+  while 2.pow(address) < part.channels { address += 1 }
+  part.bits + address
+}
 
 // A trigger is accepted if both lists are empty.
 pub data Outcome {
@@ -64,14 +79,18 @@ fn Model.new(parts: [Part], depth: Int) -> Model {
 // Finishes this tick by sending, and begins the next by recording.
 fn Model.step(edit self) {
   for edit link in @links {
-    part = @parts[link.part]
-    for _ in 0..part.rate {
-      if link.queue.is_empty() { break }
-      link.bits_sent += 1
-      if link.bits_sent < part.bits { continue }
+    var bits_left = @parts[link.part].rate
+    while link.queue.first() is some(first) {
+      if link.bits_sent < first.bits(@parts) {
+        if bits_left == 0 { break }
+        bits_left -= 1
+        link.bits_sent += 1
+        continue
+      }
+
       link.bits_sent = 0
       sample = link.queue.remove(0)
-      @samples_sent += 1
+      if not sample.is_empty(@parts) { @samples_sent += 1 }
       cell = link.rings[sample.channel.channel][sample.tick.floor_mod(@depth)]
       if cell.tick != sample.tick { @lost.push(sample) }
     }
@@ -119,7 +138,13 @@ fn Model.offer(edit self, trigger: Trigger) -> Outcome {
   outcome
 }
 
-pub data World { parts: List<Part>, depth: Int, triggers: List<Trigger> }
+pub data World {
+  parts: List<Part>,
+  depth: Int,
+  triggers: List<Trigger>,
+  occupancy: Text = "",  // the file that gives its parts their hits
+  seed: Int = 1,         // of those hits
+}
 
 pub data Run { outcomes: List<Outcome>, samples_sent: Int }
 
@@ -154,3 +179,32 @@ pub fn random_world(seed: Int) -> World {
 
   World { parts, depth: rng.between(1, 30), triggers: triggers.sorted_by(each => each.decision) }
 }
+
+// Returns that world with at least one part suppressed. Its channels are masked, quiet, noisy or
+// anything between, and its links are slower, so that they still run out of room.
+pub fn suppressed_world(seed: Int) -> World {
+  var world = World { ..random_world(seed), seed }, rng = random.stream(seed, 1)
+  chosen = rng.below(world.parts.size)
+  for index in 0..world.parts.size {
+    if index != chosen and rng.chance(0.4) { continue }
+    part = Part { ..world.parts[index], links: rng.between(1, 3), rate: rng.between(2, 24) }
+    var hits = List<Hits>()
+    for link in 0..part.links {
+      var levels = List<Occupancy>()
+      for channel in 0..part.channels {
+        level = [0, 100_000, 1_000_000, rng.between(0, 1_000_000)][rng.below(4)]
+        percentage = "{level / 10_000}.{(level % 10_000).zero_pad(4)}"
+        world.occupancy.add("{part.name}/{link}/{channel} {percentage}\n")
+        levels.push(level)
+      }
+
+      hits.push(Hits.new(seed, part.name, link, levels))
+    }
+
+    world.parts[index] = Part { ..part, hits }
+  }
+
+  world
+}
+
+pub fn worlds(seed: Int) -> List<World> { [random_world(seed), suppressed_world(seed)] }

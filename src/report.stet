@@ -47,17 +47,18 @@ fn trace_trigger(edit decider: Gate, trigger: Trigger) -> Text {
 spec fn is_refusal(line: Str, parts: [Part], trigger: Trigger, fault: Fault) -> Bool {
   if fault.part >= parts.size { return false }
   cause = if fault.cause is :overwritten { "overwritten" } else { "no_room" }
-  buffer = "{parts[fault.part].name}/0/{fault.channel}"
+  buffer = "{parts[fault.part].name}/{fault.link else 0}/{fault.channel}"
   line == "{trigger.collision},{trigger.decision},{cause},{buffer},{fault.tick}\n"
 }
 
-// A refusal names one buffer, from the first part that's at fault.
+// A refusal names one buffer, from the lowest link at fault in the first part that has one.
 fn trace_line(parts: [Part], trigger: Trigger, verdict: Verdict) -> Text {
   outcome = match verdict {
     :accepted(_) => "accepted,,"
     :refused(faults) => {
       fault = faults[0]
-      "{fault.cause.name},{parts[fault.part].channel_name(0, fault.channel)},{fault.tick}"
+      buffer = parts[fault.part].channel_name(fault.link else 0, fault.channel)
+      "{fault.cause.name},{buffer},{fault.tick}"
     }
   }
 
