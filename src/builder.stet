@@ -3,20 +3,22 @@
 // Links don't affect each other once the gate has decided. So each takes a whole batch of accepted
 // triggers at a time, which keeps its rings in one core's cache.
 import ./detector { Part }
-import ./event { Event }
+import ./event { Event, PartLink }
+import ./feed { Feed }
 import ./gate { Depth, Gate, Order }
 import ./lane { Lane, has_blocks }
+import ./signal { Source }
 import ./slots
 import ./triggers { Tick, Trigger }
 
 // A batch is as large as both of these allow, but has at least one event.
-const samples_per_batch = 1 << 22
+const cells_per_batch = 1 << 22
 const events_per_batch = 4096
 
 pub data Traffic {
   events: Int,
   samples_in_events: Int,
-  samples_sent: Int,  // fewer, when events overlap
+  samples_sent: Int,  // fewer, when events overlap or have empty samples
 }
 
 // Calls visit with the event of each accepted trigger, in order.
@@ -28,7 +30,7 @@ pub fn run<E>(
 ) -> Traffic {
   proved require gate.can_be_offered(parts, offered)
 
-  batch_size = (samples_per_batch / event.sample_count(parts)).clamp(1, events_per_batch)
+  batch_size = (cells_per_batch / event.cell_count(parts)).clamp(1, events_per_batch)
   run_in_batches(parts, depth, offered, batch_size, visit)
 }
 
@@ -42,7 +44,7 @@ fn run_in_batches<E>(
   proved require gate.can_be_offered(parts, offered)
 
   var decider = Gate.new(parts, depth), builder = Builder.new(parts, depth)
-  var orders = List<Order>(), events = 0, samples_in_events = 0
+  var orders = List<Order>(), events = 0
 
   // For the proofs: the gate as the batch began and after each order, and the collisions so far.
   spec var gates: List<Gate> = [decider]
@@ -72,7 +74,6 @@ fn run_in_batches<E>(
       hand_over(parts, built, visit)
       spec visited = visited + [built.collision]
       events += 1
-      samples_in_events += built.samples.size
     }
 
     orders.clear()
@@ -82,7 +83,8 @@ fn run_in_batches<E>(
   // Each accepted trigger has had one event, in the same order, whatever the size of a batch.
   holds(proof_only(visited == accepted and events == accepted.size))
 
-  samples_sent = builder.lanes.sum(lane => lane.inbox.samples_received)
+  samples_in_events = events * event.sample_count(parts)
+  samples_sent = builder.lanes.sum(lane => lane.link.samples_sent)
   Traffic { events, samples_in_events, samples_sent }
 }
 
@@ -116,10 +118,11 @@ fn Builder.new(parts: [Part], depth: Depth) -> Builder {
       invariant are_lanes_of(
         lanes,
         parts,
-        event.part_of_each_link(parts[..index]) + range_list(0, number).map(_ => part),
+        event.every_link(parts[..index]) + event.first_links(part, number),
       )
 
-      lanes.push(Lane.new(index, part, lanes.size, depth))
+      source = Source { link: lanes.size, bits: part.bits }
+      lanes.push(Lane.new(index, Feed { part, link: number, source }, depth))
     }
   }
 
@@ -139,7 +142,7 @@ fn Builder.build(edit self, parts: [Part], orders: [Order], gates: ProofOnly<Lis
   @lanes.parallel_each((_, edit lane) => lane.read_out(parts[lane.part], orders, gates))
 
   @events.truncate(orders.size)
-  @events.grow_to(orders.size, Event { collision: 0, samples: [] })
+  @events.grow_to(orders.size, Event { collision: 0, cells: [] })
   @events.parallel_each((index, edit built) => {
     assemble(edit built, parts, @lanes, orders, index)
 
@@ -153,31 +156,30 @@ fn Builder.build(edit self, parts: [Part], orders: [Order], gates: ProofOnly<Lis
 inline fn assemble(edit built: Event, parts: [Part], lanes: [Lane], orders: [Order], index: Size) {
   proved require index < orders.size, has_every_link(lanes, parts)
   proved require every lane in lanes {
-    has_blocks(lane.blocks, parts[lane.part], lane.source(), orders)
+    has_blocks(lane.blocks, lane.link.feed(parts[lane.part]), orders)
   }
 
   claim built.collision == orders[index].trigger.collision and built.has_exact_window(parts)
 
   built.collision = orders[index].trigger.collision
-  built.samples.clear()
-  spec links = event.part_of_each_link(parts)
+  built.cells.clear()
+  spec links = event.every_link(parts)
   for number, lane in lanes {
     size = event.block_size(parts[lane.part])
     prove slots.row_in(lane.blocks, size, index)
-      == event.exact_block(links[number], lane.source(), built.collision)
-    built.samples.extend(lane.blocks[index * size..(index + 1) * size])
+      == event.exact_block(event.feed_of(links[number], number), built.collision)
+    built.cells.extend(lane.blocks[index * size..(index + 1) * size])
   }
 }
 
 spec fn has_every_link(lanes: [Lane], parts: [Part]) -> Bool {
-  are_lanes_of(lanes, parts, event.part_of_each_link(parts))
+  are_lanes_of(lanes, parts, event.every_link(parts))
 }
 
-spec fn are_lanes_of(lanes: [Lane], parts: [Part], links: [Part]) -> Bool {
+spec fn are_lanes_of(lanes: [Lane], parts: [Part], links: [PartLink]) -> Bool {
   lanes.size == links.size and every number, lane in lanes {
     lane.part < parts.size
-      and parts[lane.part] == links[number]
-      and lane.source() == event.source_of(links[number], number)
+      and lane.link.feed(parts[lane.part]) == event.feed_of(links[number], number)
   }
 }
 

@@ -1,28 +1,36 @@
 import sim
 import tasks
 import ./model
-import ./signal { Source }
 
 // The event that a collision should have, from the spec's words.
 fn expected_event(parts: [Part], collision: Int) -> Event {
-  var samples = List<u16>(), link = 0
-  for part in parts {
-    for _ in 0..part.links {
+  var cells = List<u16>(), number = 0
+  for index, part in parts {
+    for link in 0..part.links {
+      source = Source { link: number, bits: part.bits }
       for tick in collision - part.before..=collision + part.after {
+        var flags = List<u16>()
         for channel in 0..part.channels {
-          samples.push(Source { link, bits: part.bits }.sample(tick, channel))
+          sample = model.Sample { channel: model.Channel { part: index, link, channel }, tick }
+          cells.push(if sample.is_empty(parts) { 0 } else { source.sample(tick, channel) })
+          flags.push(if sample.is_empty(parts) { 0 } else { 1 })
         }
+
+        if not part.hits.is_empty() { cells.extend(flags) }
       }
 
-      link += 1
+      number += 1
     }
   }
 
-  Event { collision, samples }
+  Event { collision, cells }
 }
 
 test "each accepted trigger gets its whole window, and no sample is sent twice" (seed: Int) {
-  world = model.random_world(seed)
+  for world in model.worlds(seed) { check_events(world) }
+}
+
+fn check_events(world: model.World) {
   modeled = model.run(world)
   var expected = List<Event>()
   for number, outcome in modeled.outcomes {
@@ -39,7 +47,7 @@ test "each accepted trigger gets its whole window, and no sample is sent twice" 
     expect events == expected
     expect traffic == Traffic {
       events: expected.size,
-      samples_in_events: expected.sum(each => each.samples.size),
+      samples_in_events: expected.size * world.samples_in_event(),
       samples_sent: modeled.samples_sent,
     }
   }

@@ -3,7 +3,7 @@ import ./hits { Hits }
 import ./input
 
 // These limits are far beyond any real readout. They keep the arithmetic within 64 bits.
-const max_channels = 1_000_000
+pub const max_channels = 1_000_000
 const max_rate = 1_000_000_000
 pub const max_ticks = 100_000_000
 

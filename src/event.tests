@@ -1,3 +1,5 @@
+import ./hits { Hits, full_occupancy }
+
 const parts = [
   Part { name: "a", links: 2, channels: 3, bits: 16, rate: 1, before: 1, after: 0 },
   Part { name: "b", links: 1, channels: 1, bits: 12, rate: 1, before: 0, after: 2 },
@@ -14,17 +16,30 @@ fn exact_event() -> Event {
   }
 
   for tick in 10..=12 { samples.push(Source { link: 2, bits: 12 }.sample(tick, 0)) }
-  Event { collision: 10, samples }
+  Event { collision: 10, cells: samples }
 }
 
 test "an event is exact only if it has every sample of its own window, and no more" {
   event = exact_event()
   expect event.is_exact(parts)
   expect not Event { ..event, collision: 11 }.is_exact(parts)
-  expect not Event { ..event, samples: event.samples + [0] }.is_exact(parts)
-  for index in 0..event.samples.size {
+  expect not Event { ..event, cells: event.cells + [0] }.is_exact(parts)
+  for index in 0..event.cells.size {
     var damaged = copy event
-    damaged.samples[index] ^= 1
+    damaged.cells[index] ^= 1
     expect not damaged.is_exact(parts)
+  }
+}
+
+test "a suppressed event is exact only if it has its hits, and no other sample" {
+  part = Part { ..parts[0], links: 1, hits: [Hits.new(1, "a", 0, [0, full_occupancy, 0])] }
+  source = Source { link: 0, bits: 16 }
+  cells: List<u16> = [0, source.sample(9, 1), 0, 0, 1, 0, 0, source.sample(10, 1), 0, 0, 1, 0]
+  event = Event { collision: 10, cells }
+  expect event.is_exact([part])
+  for index in 0..cells.size {
+    var damaged = copy event
+    damaged.cells[index] ^= 1
+    expect not damaged.is_exact([part])
   }
 }

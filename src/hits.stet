@@ -51,6 +51,26 @@ pub fn Hits.channel_of_hit(self, tick: Int, hits_below: Int) -> Size {
   panic("the tick has fewer hits")
 }
 
+// Fills `row` with the value of each of a tick's samples and then its flag, which is 1 for a hit.
+// An empty sample has 0 for both.
+pub fn Hits.suppress(self, tick: Int, measured: [u16], edit row: [u16]) {
+  require measured.size == @channels(), row.size == 2 * @channels()
+  claim row == @suppressed(tick, measured)
+
+  @keep_hits(tick, measured, edit row[..measured.size], edit row[measured.size..])
+}
+
+simd fn Hits.keep_hits(self, tick: Int, measured: [u16], edit values: [u16], edit flags: [u16]) {
+  require measured.size == @channels(), values.size == @channels(), flags.size == @channels()
+
+  key = @row_key(tick)
+  for channel, threshold in @thresholds {
+    flag = u16(draw(key, channel) < threshold)
+    values[channel] = flag * measured[channel]
+    flags[channel] = flag
+  }
+}
+
 fn link_key(seed: Int, part_name: Str, link: Size) -> u64 {
   var key = mix(u64.wrap(seed), 1)
   for byte in part_name.bytes { key = mix(key, byte) }
@@ -102,4 +122,10 @@ pub spec fn Hits.in_rows(self, start: Int, end: Int) -> Int {
   } else {
     @in_rows(start, end - 1) + @in_row(end - 1, @thresholds.size)
   }
+}
+
+pub spec fn Hits.suppressed(self, tick: Int, measured: [u16]) -> [u16] {
+  channels = range_list(0, measured.size)
+  channels.map(channel => if @has(tick, channel) { measured[channel] } else { u16(0) })
+    + channels.map(channel => u16(@has(tick, channel)))
 }

@@ -1,38 +1,35 @@
 // Where one link's fragments arrive. A fragment leaves out the samples that were sent for another
 // event, so an inbox keeps recent rows, and puts each whole window together from those.
-import ./detector { Count }
+import ./feed { Feed, RowSize }
 import ./gate { Depth }
-import ./signal { Source }
 import ./slots
 import ./windows { Span }
 
 // It needs no more rows than the rings have. The row that replaces one of a window's is recorded
 // after that window's trigger was accepted, so it arrives in a later fragment.
 pub type Inbox {
-  pub readonly channels: Count,
+  pub readonly row_size: RowSize,
   ticks: List<Int>,  // the tick that each row holds
   cells: List<u16>,
-  pub readonly samples_received: Int,
 }
-  claim @ticks.size > 0 and @cells.size == @ticks.size * @channels
+  claim @ticks.size > 0 and @cells.size == @ticks.size * @row_size
 
 const no_tick = Int.min_value()
 
-pub fn Inbox.new(channels: Count, depth: Depth) -> Inbox {
-  claim result.channels == channels and result.depth() == depth and result.samples_received == 0
+pub fn Inbox.new(row_size: RowSize, depth: Depth) -> Inbox {
+  claim result.row_size == row_size and result.depth() == depth
   claim every tick: Int { not result.holds(tick) }
 
-  cells = List.filled(depth * channels, u16(0))
-  Inbox { channels, ticks: List.filled(depth, no_tick), cells, samples_received: 0 }
+  cells = List.filled(depth * row_size, u16(0))
+  Inbox { row_size, ticks: List.filled(depth, no_tick), cells }
 }
 
 pub fn Inbox.receive(edit self, tick: Int, row: [u16]) {
   // No sample arrives twice.
   proved require not @holds(tick)
-  proved require tick != no_tick, row.size == @channels
+  proved require tick != no_tick, row.size == @row_size
   claim @holds(tick) and @row(tick) == row
-  claim @channels == old @channels and @depth() == (old self).depth()
-  claim @samples_received == old @samples_received + row.size
+  claim @row_size == old @row_size and @depth() == (old self).depth()
 
   // No other row is added or changed, and one can only be lost if it's at least a turn away.
   claim every other: Int {
@@ -56,14 +53,13 @@ pub fn Inbox.receive(edit self, tick: Int, row: [u16]) {
   if @ticks[slot] == tick { panic("a sample was sent twice") }
   @ticks[slot] = tick
   spec before = @cells
-  @cells[slot * @channels..(slot + 1) * @channels].copy_from(row)
-  @samples_received += row.size
+  @cells[slot * @row_size..(slot + 1) * @row_size].copy_from(row)
   prove every other in 0..@ticks.size {
     if other != slot {
-      slots.row_in(@cells, @channels, other) == slots.row_in(before, @channels, other)
+      slots.row_in(@cells, @row_size, other) == slots.row_in(before, @row_size, other)
     }
   } by {
-    slots.row_is_kept(before, @cells, @channels, slot, slot + 1, other)
+    slots.row_is_kept(before, @cells, @row_size, slot, slot + 1, other)
   }
 }
 
@@ -87,7 +83,7 @@ pub fn Inbox.copy_window(self, window: Span, edit out: List<u16>) {
     }
 
     proof rows_are_side_by_side(self, window.start, tick, count)
-    out.extend(@cells[slot * @channels..(slot + count) * @channels])
+    out.extend(@cells[slot * @row_size..(slot + count) * @row_size])
     tick += count
   }
 }
@@ -99,7 +95,7 @@ pub spec fn Inbox.holds(self, tick: Int) -> Bool {
 }
 
 pub spec fn Inbox.row(self, tick: Int) -> [u16] {
-  slots.row_in(@cells, @channels, tick.floor_mod(@ticks.size))
+  slots.row_in(@cells, @row_size, tick.floor_mod(@ticks.size))
 }
 
 pub spec fn Inbox.rows(self, start: Int, end: Int) -> [u16] {
@@ -110,7 +106,7 @@ pub spec fn Inbox.rows(self, start: Int, end: Int) -> [u16] {
 
 // Whether this inbox is `before` with some ticks added, as far as the rings' last turn goes.
 pub spec fn Inbox.has_added(self, before: Inbox, now: Int, start: Int, end: Int) -> Bool {
-  @channels == before.channels
+  @row_size == before.row_size
     and @depth() == before.depth()
     and (every tick: Int {
       if @holds(tick) { tick <= now }
@@ -120,19 +116,19 @@ pub spec fn Inbox.has_added(self, before: Inbox, now: Int, start: Int, end: Int)
     }
 }
 
-// Whether every row is what the source measured in its tick.
-pub spec fn Inbox.is_true_to(self, source: Source) -> Bool {
+// Whether every row is what the feed has for its tick.
+pub spec fn Inbox.is_true_to(self, feed: Feed) -> Bool {
   every tick: Int {
-    if @holds(tick) { @row(tick) == source.row(tick, @channels) }
+    if @holds(tick) { @row(tick) == feed.row(tick) }
   }
 }
 
-pub proof fn rows_are_true(inbox: Inbox, source: Source, start: Int, end: Int) {
-  require inbox.is_true_to(source), every tick in start..end { inbox.holds(tick) }
+pub proof fn rows_are_true(inbox: Inbox, feed: Feed, start: Int, end: Int) {
+  require inbox.is_true_to(feed), every tick in start..end { inbox.holds(tick) }
   decreases end - start
-  claim inbox.rows(start, end) == source.rows(start, end, inbox.channels)
+  claim inbox.rows(start, end) == feed.rows(start, end)
 
-  if start < end { rows_are_true(inbox, source, start, end - 1) }
+  if start < end { rows_are_true(inbox, feed, start, end - 1) }
 }
 
 // Until the last slot, the next ticks' rows are one piece of the cells.
@@ -143,7 +139,7 @@ proof fn rows_are_side_by_side(inbox: Inbox, start: Int, tick: Int, count: Int) 
   decreases count
 
   claim inbox.rows(start, tick + count)
-    == inbox.rows(start, tick) + inbox.cells[slot * inbox.channels..(slot + count) * inbox.channels]
+    == inbox.rows(start, tick) + inbox.cells[slot * inbox.row_size..(slot + count) * inbox.row_size]
 
   if count > 0 { rows_are_side_by_side(inbox, start, tick, count - 1) }
 }

@@ -2,25 +2,25 @@
 // decisions: a lane that's in step with the gate before an order is in step with it afterward.
 import ./detector { Part }
 import ./event
+import ./feed { Feed }
 import ./gate { Depth, Gate, Order }
 import ./inbox { Inbox }
 import ./link { Link }
-import ./signal { Source }
 import ./slots
 import ./triggers { Tick }
 import ./windows { Span }
 
 pub type Lane {
   pub readonly part: Size,
-  link: Link,
+  pub readonly link: Link,
   pub readonly inbox: Inbox,
   pub readonly blocks: List<u16>,  // this link's block of each event in the batch
 }
 
-// Makes the link with this number, which belongs to the part at this index.
-pub fn Lane.new(index: Size, part: Part, number: Size, depth: Depth) -> Lane {
-  link = Link.new(part, number, depth)
-  Lane { part: index, link, inbox: Inbox.new(part.channels, depth), blocks: [] }
+// The feed is a link of the part at this index.
+pub fn Lane.new(index: Size, own: Feed, depth: Depth) -> Lane {
+  inbox = Inbox.new(feed.row_size(own.part), depth)
+  Lane { part: index, link: Link.new(own, depth), inbox, blocks: [] }
 }
 
 // Replaces the blocks with one for each order.
@@ -28,10 +28,10 @@ pub fn Lane.read_out(edit self, part: Part, orders: [Order], gates: ProofOnly<Li
   proved require gate.is_history(gates, orders),
     @is_in_step(gates[0]),
     part == gates[0].parts[@part]
-  claim @is_in_step(gates[orders.size]) and @part == old @part and @source() == (old self).source()
+  claim @is_in_step(gates[orders.size]) and @part == old @part and @link.is_wired_like(old @link)
 
-  // Each order's block has what this link's channels measured in its window.
-  claim has_blocks(@blocks, part, @source(), orders)
+  // Each order's block has this link's rows of its window.
+  claim has_blocks(@blocks, @link.feed(part), orders)
 
   @blocks.clear()
   for index, order in orders {
@@ -39,13 +39,13 @@ pub fn Lane.read_out(edit self, part: Part, orders: [Order], gates: ProofOnly<Li
     invariant @is_in_step(gates[index]) and part == gates[index].parts[@part]
 
     // And it adds its own block, after those of the orders before it.
-    invariant has_blocks(@blocks, part, @source(), orders[..index])
+    invariant has_blocks(@blocks, @link.feed(part), orders[..index])
 
-    proof gate.order_is_sound(gates[index], order, gates[index + 1], @part, 0)
+    proof gate.order_is_sound(gates[index], order, gates[index + 1], @part, @link.number)
     @fetch(part, order, proof_only(gates[index]), proof_only(gates[index + 1]))
     window = windows.window(part, order.trigger.collision)
-    proof inbox.rows_are_true(@inbox, @source(), window.start, window.end)
-    proof block_is_added(@blocks, part, @source(), orders[..index], order)
+    proof inbox.rows_are_true(@inbox, @link.feed(part), window.start, window.end)
+    proof block_is_added(@blocks, @link.feed(part), orders[..index], order)
     @inbox.copy_window(window, edit @blocks)
   }
 }
@@ -62,14 +62,15 @@ fn Lane.fetch(
   claim @is_in_step(after)
   claim @part == old @part and @link.is_wired_like(old @link) and @blocks == old @blocks
 
-  proof gate.order_is_sound(before, order, after, @part, 0)
+  proof gate.order_is_sound(before, order, after, @part, @link.number)
   fragment = windows.unshared(part, order.trigger.collision, order.neighbors)
-  transfer(edit @link, edit @inbox, order.trigger.decision, fragment)
+  transfer(edit @link, edit @inbox, part, order.trigger.decision, fragment)
 }
 
 // Sends a fragment over the link, into the inbox.
-fn transfer(edit link: Link, edit inbox: Inbox, now: Tick, fragment: Span) {
-  proved require link.is_in_time(now, fragment), inbox.channels == link.rings.channels
+fn transfer(edit link: Link, edit inbox: Inbox, part: Part, now: Tick, fragment: Span) {
+  proved require link.serves(part, link.rings.depth), link.is_in_time(part, now, fragment)
+  proved require inbox.row_size == feed.row_size(part)
   proved require every tick in fragment.start..fragment.end {
     tick + inbox.depth() > now and not inbox.holds(tick)
   }
@@ -78,21 +79,21 @@ fn transfer(edit link: Link, edit inbox: Inbox, now: Tick, fragment: Span) {
     if inbox.holds(tick) { tick <= now }
   }
 
-  proved require inbox.is_true_to(link.rings.source)
-  claim inbox.is_true_to(link.rings.source)
-  claim link.is_wired_like(old link)
+  proved require inbox.is_true_to(link.feed(part))
+  claim inbox.is_true_to(link.feed(part))
+  claim link.is_wired_like(old link) and link.has_waited_until(now)
   claim link.busy_until()
-    == (old link).begins(now) + (fragment.end - fragment.start) * link.row_bits
+    == (old link).begins(now) + part.bits_in_rows(link.number, fragment.start, fragment.end)
   claim inbox.has_added(old inbox, now, fragment.start, fragment.end)
 
   spec before = inbox
-  spec source = link.rings.source
+  spec own = link.feed(part)
   spec var next = fragment.start
-  link.send(now, fragment, (tick, row) => {
-    invariant inbox.has_added(before, now, fragment.start, next) and inbox.is_true_to(source)
+  link.send(part, now, fragment, (tick, row) => {
+    invariant inbox.has_added(before, now, fragment.start, next) and inbox.is_true_to(own)
 
     prove tick == next
-    prove (old link).is_row_in_time(now, fragment, tick)
+    prove (old link).is_row_in_time(part, now, fragment, tick)
     inbox.receive(tick, row)
     spec next += 1
   })
@@ -102,11 +103,12 @@ fn transfer(edit link: Link, edit inbox: Inbox, now: Tick, fragment: Span) {
 pub spec fn Lane.is_in_step(self, decider: Gate) -> Bool {
   if @part >= decider.parts.size { return false }
   part = decider.parts[@part]
-  @link.serves(part, @link.rings.source.link, decider.depth)
-    and @link.busy_until() == decider.busy_until(@part, 0)
-    and @inbox.channels == part.channels
+  @link.serves(part, decider.depth)
+    and @link.busy_until() == decider.busy_until(@part, @link.number)
+    and @link.has_waited_until(decider.clock)
+    and @inbox.row_size == feed.row_size(part)
     and @inbox.depth() == decider.depth
-    and @inbox.is_true_to(@source())
+    and @inbox.is_true_to(@link.feed(part))
     and (every tick: Int {
       if @inbox.holds(tick) { tick <= decider.clock }
     })
@@ -117,19 +119,17 @@ pub spec fn Lane.is_in_step(self, decider: Gate) -> Bool {
     }
 }
 
-pub spec fn Lane.source(self) -> Source { @link.rings.source }
-
-// Whether there's a block for each order, with just what the source measured in its window.
-pub spec fn has_blocks(blocks: [u16], part: Part, source: Source, orders: [Order]) -> Bool {
-  size = (part.before + 1 + part.after) * part.channels
+// Whether there's a block for each order, with just the feed's rows of its window.
+pub spec fn has_blocks(blocks: [u16], own: Feed, orders: [Order]) -> Bool {
+  size = (own.part.before + 1 + own.part.after) * feed.row_size(own.part)
   blocks.size == orders.size * size and every index, order in orders {
-    slots.row_in(blocks, size, index) == event.exact_block(part, source, order.trigger.collision)
+    slots.row_in(blocks, size, index) == event.exact_block(own, order.trigger.collision)
   }
 }
 
-proof fn block_is_added(blocks: [u16], part: Part, source: Source, orders: [Order], order: Order) {
-  require has_blocks(blocks, part, source, orders)
+proof fn block_is_added(blocks: [u16], own: Feed, orders: [Order], order: Order) {
+  require has_blocks(blocks, own, orders), own.link < own.part.links
 
-  spec block = event.exact_block(part, source, order.trigger.collision)
-  claim has_blocks(blocks + block, part, source, orders + [order])
+  spec block = event.exact_block(own, order.trigger.collision)
+  claim has_blocks(blocks + block, own, orders + [order])
 }

@@ -146,6 +146,10 @@ pub data World {
   seed: Int = 1,         // of those hits
 }
 
+pub fn World.samples_in_event(self) -> Int {
+  @parts.sum(part => part.links * part.channels * (part.before + 1 + part.after))
+}
+
 pub data Run { outcomes: List<Outcome>, samples_sent: Int }
 
 pub fn run(world: World) -> Run {

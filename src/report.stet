@@ -2,6 +2,7 @@
 import unicode
 import ./detector { Part }
 import ./event { Event }
+import ./feed
 import ./gate { Depth, Fault, Gate, Verdict }
 import ./sweep { Trial }
 import ./triggers { Trigger }
@@ -67,18 +68,29 @@ fn trace_line(parts: [Part], trigger: Trigger, verdict: Verdict) -> Text {
 
 pub const events_header = "collision,channel,first_tick,samples\n"
 
-// Passes `add` a line for each channel, with its samples separated by spaces.
+// Passes `add` a line for each channel, with its samples separated by spaces. An empty one is -.
 pub fn write_event<E>(parts: [Part], event: Event, add: fn([u8]) fails E) {
   var line = ""
 
   // allow(slow-guard): checking the event's size loops over the parts, once for each event.
   event.each_block(parts, block => {
-    channels = block.part.channels
-    for channel in 0..channels {
+    part = block.feed.part
+    for channel in 0..part.channels {
       line.clear()
-      line.add("{event.collision},{block.part.channel_name(block.link, channel)},")
-      line.add("{block.window.start},{block.samples[channel]}")
-      for row in 1..block.window.size() { line.add(" {block.samples[row * channels + channel]}") }
+      line.add("{event.collision},{part.channel_name(block.feed.link, channel)},")
+      line.add("{block.window.start}")
+      var separator: u8 = ','
+      for row in block.cells.chunks(feed.row_size(part)) {
+        line.push(separator)
+        if feed.sample_in(part, row, channel) is some(value) {
+          line.add("{value}")
+        } else {
+          line.push('-')
+        }
+
+        separator = ' '
+      }
+
       line.push('\n')
       add(line)
     }
