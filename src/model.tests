@@ -41,6 +41,34 @@ pub fn Outcome.failure_in(self, part: Int) -> Failure? {
   if late.is_empty() { none } else { Failure { is_overwritten: false, samples: late } }
 }
 
+// A row of a sweep: a part, and a link unless the row is about them all.
+pub data Culprit { part: Int, link: Int? }
+
+// Every row that a sweep could have, in the detector's order.
+pub fn culprits(parts: [Part]) -> List<Culprit> {
+  var all = List<Culprit>()
+  for index, part in parts {
+    all.push(Culprit { part: index, link: none })
+    if part.hits.is_empty() { continue }
+    for link in 0..part.links { all.push(Culprit { part: index, link }) }
+  }
+
+  all
+}
+
+// A suppressed part has one row for its overwritten windows, and one for each link that lacks room.
+pub fn Outcome.failure_of(self, parts: [Part], culprit: Culprit) -> Failure? {
+  failure = try @failure_in(culprit.part)
+  is_by_link = not failure.is_overwritten and not parts[culprit.part].hits.is_empty()
+  link = culprit.link else return if is_by_link { none } else { failure }
+  samples = failure.samples.filter(sample => sample.channel.link == link)
+  if is_by_link and not samples.is_empty() { Failure { ..failure, samples } } else { none }
+}
+
+pub fn Outcome.has_sole_cause(self, parts: [Part]) -> Bool {
+  culprits(parts).count(culprit => @failure_of(parts, culprit) is not none) == 1
+}
+
 // A cell stands for a sample by the tick in which it was recorded.
 data Cell { tick: Int, was_pinned: Bool }
 

@@ -5,6 +5,7 @@ import ./event { Event }
 import ./feed
 import ./gate { Depth, Fault, Gate, Verdict }
 import ./sweep { Trial }
+import ./tally { Blame }
 import ./triggers { Trigger }
 
 const trace_header = "collision,decision,verdict,buffer,sample\n"
@@ -132,26 +133,35 @@ fn percent_text(missed: Int, collisions: Int) -> Text {
   "{percent.to_fixed(max(digits - 2, 4))}%"
 }
 
-// Returns a row for each part that has been at fault, the most often first.
+// A row of a sweep is about a whole part, or one link of a suppressed part.
+data Culprit { part: read Part, link: Size?, blame: read Blame }
+
+// Returns a row for each part or link that has been at fault, the most often first.
 fn blame_rows(parts: [Part], trial: Trial) -> List<List<Text>> {
-  blames = trial.tally.blame
-  worst_first = List
-    .filled_by(parts.size, index => index)
-    .sorted_by(index => -(blames[index].overwritten + blames[index].no_room))
-  var rows = List<List<Text>>()
-  for index in worst_first {
-    part = parts[index]
-    blame = blames[index]
-    lowest = blame.lowest_channel else continue
-    rows.push([
-      "{part.name}/{range_text(0, part.links - 1)}/{range_text(lowest, part.channels - 1)}",
-      blame.overwritten.with_commas(),
-      blame.no_room.with_commas(),
-      blame.sole_cause.with_commas(),
-    ])
+  var culprits = List<Culprit>()
+  for index, part in parts {
+    culprits.push(Culprit { part, link: none, blame: trial.tally.blame[index] })
+    for link, blame in trial.tally.link_blame[index] {
+      culprits.push(Culprit { part, link, blame })
+    }
   }
 
-  rows
+  culprits.sort_by(culprit => -(culprit.blame.overwritten + culprit.blame.no_room))
+  culprits.filter_map(culprit => culprit.cells())
+}
+
+// Returns none if it has never been at fault.
+fn Culprit.cells(self) -> List<Text>? {
+  lowest = try @blame.lowest_channel
+  links = range_text(@link else 0, @link else (@part.links - 1))
+  cells: List<Text> = [
+    "{@part.name}/{links}/{range_text(lowest, @part.channels - 1)}",
+    @blame.overwritten.with_commas(),
+    @blame.no_room.with_commas(),
+    @blame.sole_cause.with_commas(),
+  ]
+
+  cells
 }
 
 fn range_text(first: Int, last: Int) -> Text {

@@ -38,7 +38,7 @@ fn count_verdicts(parts: [Part], depth: Depth, offered: [Trigger]) -> Tally {
   proved require gate.can_be_offered(parts, offered)
   claim result.kept + result.missed == offered.size
 
-  var decider = Gate.new(parts, depth), counts = Tally.new(parts.size)
+  var decider = Gate.new(parts, depth), counts = Tally.new(parts)
   for index, trigger in offered {
     invariant decider.is_ready_for(offered[index..]) and counts.kept + counts.missed == index
 

@@ -2,28 +2,24 @@ import ./model
 import ./tally { Blame }
 import ./triggers { Beam }
 
-// Works out a part's blame from the samples that the model couldn't deliver.
-fn blame_in(outcomes: [model.Outcome], part: Int) -> Blame {
+// Works out a row's blame from the samples that the model couldn't deliver.
+fn blame_in(world: model.World, outcomes: [model.Outcome], culprit: model.Culprit) -> Blame {
   var blame = Blame {}, channels = List<Size>()
   for outcome in outcomes {
-    all = outcome.overwritten + outcome.lost
-    own = all.filter(sample => sample.channel.part == part)
-    if own.is_empty() { continue }
-    if outcome.overwritten.any(sample => sample.channel.part == part) {
-      blame.overwritten += 1
-    } else {
-      blame.no_room += 1
-    }
-
-    if own.size == all.size { blame.sole_cause += 1 }
-    for sample in own { channels.push(sample.channel.channel) }
+    failure = outcome.failure_of(world.parts, culprit) else continue
+    if failure.is_overwritten { blame.overwritten += 1 } else { blame.no_room += 1 }
+    if outcome.has_sole_cause(world.parts) { blame.sole_cause += 1 }
+    for sample in failure.samples { channels.push(sample.channel.channel) }
   }
 
   Blame { ..blame, lowest_channel: channels.min() }
 }
 
 test "each depth's counts and blame are the model's" (seed: Int) {
-  world = model.random_world(seed)
+  for world in model.worlds(seed) { check_trials(world) }
+}
+
+fn check_trials(world: model.World) {
   depths: List<Depth> = [world.depth + 5, world.depth]
   trials = run(world.parts, depths, world.triggers, timing_only: false)
   expect trials.map(trial => trial.depth) == depths
@@ -32,7 +28,9 @@ test "each depth's counts and blame are the model's" (seed: Int) {
     expect trial.tally.kept == outcomes.count(outcome => outcome.is_accepted())
     expect trial.traffic?.events == trial.tally.kept
     expect trial.tally.missed == outcomes.size - trial.tally.kept
-    expect trial.tally.blame == List.filled_by(world.parts.size, part => blame_in(outcomes, part))
+    var rows = List<Blame>()
+    for part, own in trial.tally.blame { rows += [own] + trial.tally.link_blame[part] }
+    expect rows == model.culprits(world.parts).map(culprit => blame_in(world, outcomes, culprit))
   }
 }
 
