@@ -6,6 +6,7 @@ import ./builder
 import ./detector { Part, Ticks }
 import ./gate { Depth }
 import ./input
+import ./occupancy
 import ./report
 import ./sweep
 import ./triggers { Trigger }
@@ -14,12 +15,13 @@ import ./triggers { Trigger }
 data Options {
   command: Command,
   detector: cli.File?,  // the detector's parts (default: an example with 4,096 channels)
+  occupancy: cli.File?,  // send only hits, and read each channel's percentage of them
   triggers: cli.File?,  // read the triggers, and don't draw them at random
   collisions: triggers.Collisions?,  // how many collisions to draw (default: 20000)
   spacing: triggers.Spacing?,  // the mean ticks from one to the next (default: 400)
   latency: Ticks?,  // the shortest delay of a trigger (default: 100)
   jitter: Ticks?,  // the most that's added to that delay (default: 20)
-  seed: Int?,  // chooses the random collisions and delays (default: 1)
+  seed: Int?,  // chooses the random collisions, delays and hits (default: 1)
 }
 
 type Depths = List<Depth> where it.size > 0
@@ -39,11 +41,14 @@ SweepOptions is cli.Cli
 Options is cli.Cli {
   command as "COMMAND",
   detector as "--detector FILE",
+  occupancy as "--occupancy FILE",
   triggers as "--triggers FILE",
   spacing as "--spacing TICKS",
   latency as "--latency TICKS",
   jitter as "--jitter TICKS"
 }
+
+fn Options.chosen_seed(self) -> Int { @seed else 1 }
 
 fn Options.beam(self) -> triggers.Beam {
   triggers.Beam {
@@ -51,7 +56,7 @@ fn Options.beam(self) -> triggers.Beam {
     spacing: @spacing else 400.0,
     latency: @latency else 100,
     jitter: @jitter else 20,
-    seed: @seed else 1,
+    seed: @chosen_seed(),
   }
 }
 
@@ -60,7 +65,7 @@ fn Options.describes_beam(self) -> Bool {
     or @spacing is not none
     or @latency is not none
     or @jitter is not none
-    or @seed is not none
+    or (@seed is not none and @occupancy is none)
 }
 
 // Holds the message for the user.
@@ -75,8 +80,14 @@ fn parse_file<T: Owned>(file: cli.File, parse: fn(Str) -> T fails input.Invalid)
 }
 
 fn read_detector(options: Options) -> List<Part> {
-  file = options.detector else return detector.example()
-  parse_file(file, detector.parse)
+  parts = if options.detector is some(file) {
+    parse_file(file, detector.parse)
+  } else {
+    detector.example()
+  }
+
+  file = options.occupancy else return parts
+  parse_file(file, text => occupancy.parse(text, parts, options.chosen_seed()))
 }
 
 fn read_triggers(options: Options, min_delay: Ticks) -> List<Trigger> {

@@ -9,10 +9,15 @@ const files = [
   ("bad", "\nfast 2\n"),
   ("early", "5 5\n"),
   ("empty", ""),
+  ("pixels", "pix 3 4 6 4 1 0\ncal 1 2 8 8 0 0\n"),
+  ("five", "100 104\n102 106\n104 108\n120 130\n140 144\n"),
+  ("noisy", "pix 0\npix/1/2 100\npix/2/0-1 100\n"),
 ]
 
 // At a depth of 7, these triggers overlap, run out of room and come too late.
 const small_run = "--detector small --triggers six"
+
+const pixel_run = "--detector pixels --triggers five"
 
 fn with_tool(scene: fn()) {
   scenarios.run(main, autostart: false, files: files.map(file => (file.0, file.1.bytes)), scene)
@@ -225,6 +230,112 @@ test "a reader that goes away ends the tool with 141" with scenarios {
   })
 }
 
+test "events prints - for an empty sample" with scenarios {
+  with_tool(() => {
+    write_file("parts", "pix 2 2 8 9 1 1\ncal 1 1 12 12 0 1\n")
+    write_file("times", "100 105\n101 106\n")
+    write_file("levels", "pix 0\npix/1/0 100  # noisy\n")
+    expect run_command("events 32 --detector parts --triggers times --occupancy levels")
+      == printed("""
+        collision,channel,first_tick,samples
+        100,pix/0/0,99,- - -
+        100,pix/0/1,99,- - -
+        100,pix/1/0,99,254 107 82
+        100,pix/1/1,99,- - -
+        100,cal/0/0,100,845 2022
+        101,pix/0/0,100,- - -
+        101,pix/0/1,100,- - -
+        101,pix/1/0,100,107 82 198
+        101,pix/1/1,100,- - -
+        101,cal/0/0,101,2022 2085
+        """)
+  })
+}
+
+test "a trace names the lowest link at fault" with scenarios {
+  with_tool(() => {
+    expect run_command("trace 12 {pixel_run} --occupancy noisy") == printed("""
+      collision,decision,verdict,buffer,sample
+      100,104,accepted,,
+      102,106,no_room,pix/2/0,101
+      104,108,no_room,pix/2/0,104
+      120,130,no_room,pix/1/2,119
+      140,144,accepted,,
+      """)
+  })
+}
+
+test "a trace can name an empty sample that waits too long" with scenarios {
+  with_tool(() => {
+    write_file("parts", "pix 1 2 7 2 0 0\n")
+    write_file("times", "100 101\n94 102\n95 102\n98 102\n99 102\n")
+    write_file("levels", "pix/0/0 0\npix/0/1 100\n")
+    expect run_command("trace 10 --detector parts --triggers times --occupancy levels")
+      == printed("""
+        collision,decision,verdict,buffer,sample
+        100,101,accepted,,
+        94,102,no_room,pix/0/0,94
+        95,102,no_room,pix/0/1,95
+        98,102,no_room,pix/0/1,98
+        99,102,accepted,,
+        """)
+  })
+}
+
+test "a bad occupancy file is refused" with scenarios {
+  with_tool(() => {
+    for (command, text, message) in [
+      ("sweep", "pix 2.5\npix/1-3/0 40\n", "levels:2: pix has no link 3, since its last is 2"),
+      ("trace", "pix 100.5\n", "levels:1: a percentage is from 0 to 100, with up to four decimals"),
+      ("events", "pix/0 1\npix/1/0-1 1\npix/2 1\n", "levels: no line covers pix/1/2"),
+      ("trace", "# pix 1\n", "levels: it has no lines"),
+    ] {
+      write_file("levels", text)
+      expect run_command("{command} 12 {pixel_run} --occupancy levels") == refused(message)
+    }
+
+    expect run_command("trace 12 --occupancy x") == refused("x: no such file or folder")
+  })
+}
+
+test "the seed chooses the hits, and is the one random option that suits a trigger file"
+    with scenarios {
+  with_tool(() => {
+    write_file("levels", "pix 50\n")
+    events = "events 99 {pixel_run} --occupancy levels"
+    expect run_command("{events} --seed 1") == run_command(events)
+    expect run_command("{events} --seed 2").exit_code == 0
+    expect run_command("{events} --seed 2") != run_command(events)
+    for option in ["collisions", "spacing", "latency", "jitter"] {
+      expect run_command("{events} --{option} 1")
+        == refused("--triggers can't be used with the options for random triggers")
+    }
+  })
+}
+
+test "an occupancy file leaves the random collisions and delays as they were" with scenarios {
+  with_tool(() => {
+    trace = "trace 999 --detector pixels --collisions 20 --seed 5"
+    expect run_command(trace).stdout.count("accepted") == 20
+    expect run_command("{trace} --occupancy noisy") == run_command(trace)
+  })
+}
+
+test "a channel's hits don't depend on the rest of the detector" with scenarios {
+  with_tool(() => {
+    write_file("levels", "pix 50\n")
+    write_file("larger", "new 2 1 8 8 0 0\npix 4 5 9 40 1 0\n")
+    patterns = ["pixels", "larger"].map(parts => {
+      run_command("events 99 --detector {parts} --triggers five --occupancy levels").stdout
+        .lines()
+        .filter(line => line.contains(",pix/2/3,"))
+        .flat_map(line => line.cut_last(',').1?.words().map(word => word == "-") else [])
+    })
+
+    expect patterns[0].size == 10 and patterns[0] == patterns[1]
+  })
+}
+
 // Runs a command on a world's detector and triggers, and returns the lines that it prints.
 fn lines_of(command: Str, world: World) -> List<Text> {
   parts = world.parts.map(part => {
@@ -233,35 +344,43 @@ fn lines_of(command: Str, world: World) -> List<Text> {
 
   write_file("parts", parts.join(""))
   write_file("times", world.triggers.map(each => "{each.collision} {each.decision}\n").join(""))
-  result = run_command("{command} {world.depth} --detector parts --triggers times")
+  write_file("levels", world.occupancy)
+  hits = if world.occupancy.is_empty() { "" } else { " --occupancy levels --seed {world.seed}" }
+  result = run_command("{command} {world.depth} --detector parts --triggers times{hits}")
   expect result.exit_code == 0 and result.stderr == ""
   result.stdout.lines().map(line => "{line}")
 }
 
-// A refusal names the lowest channel at fault in the first part, and any sample that it would lose.
+// A refusal names the first part at fault, its lowest link and that link's lowest channel. The
+// sample is any that the channel would lose, but its earliest where a suppressed part lacks room.
 fn true_verdicts(parts: [Part], outcome: Outcome) -> List<Text> {
   for index, part in parts {
     failure = outcome.failure_in(index) else continue
     cause = if failure.is_overwritten { "overwritten" } else { "no_room" }
-    lowest = failure.samples.map(sample => sample.channel.channel).min()
-    return failure.samples
-      .filter(sample => sample.channel.link == 0 and sample.channel.channel == lowest)
-      .map(sample => "{cause},{part.name}/0/{sample.channel.channel},{sample.tick}")
+    lowest = failure.samples.map(sample => (sample.channel.link, sample.channel.channel)).min()
+    (link, channel) = lowest else panic("a failure has a sample")
+    var ticks = failure.samples
+      .filter(sample => sample.channel == model.Channel { part: index, link, channel })
+      .map(sample => sample.tick)
+      .sorted()
+    if not part.hits.is_empty() and not failure.is_overwritten { ticks.truncate(1) }
+    return ticks.map(tick => "{cause},{part.name}/{link}/{channel},{tick}")
   }
 
   ["accepted,,"]
 }
 
 test "a trace names a buffer and a sample that the model loses" (seed: Int) with scenarios {
-  world = model.random_world(seed)
-  outcomes = model.run(world).outcomes
   with_tool(() => {
-    lines = lines_of("trace", world)
-    expect lines.size == 1 + world.triggers.size
-    for number, trigger in world.triggers {
-      expect true_verdicts(world.parts, outcomes[number])
-        .map(verdict => "{trigger.collision},{trigger.decision},{verdict}")
-        .has(lines[1 + number])
+    for world in model.worlds(seed) {
+      outcomes = model.run(world).outcomes
+      lines = lines_of("trace", world)
+      expect lines.size == 1 + world.triggers.size
+      for number, trigger in world.triggers {
+        expect true_verdicts(world.parts, outcomes[number])
+          .map(verdict => "{trigger.collision},{trigger.decision},{verdict}")
+          .has(lines[1 + number])
+      }
     }
   })
 }
@@ -310,21 +429,27 @@ test "a sweep prints the model's misses, blame and traffic" (seed: Int) with sce
   })
 }
 
-test "events prints the window of each trigger that the model accepts" (seed: Int) with scenarios {
-  world = model.random_world(seed)
-  var expected: List<Text> = ["collision,channel,first_tick,samples"]
+fn true_events(world: World) -> List<Text> {
+  var lines: List<Text> = ["collision,channel,first_tick,samples"]
   for number, outcome in model.run(world).outcomes {
     if not outcome.is_accepted() { continue }
     collision = world.triggers[number].collision
     var links_before = 0
-    for part in world.parts {
+    for index, part in world.parts {
       first = collision - part.before
       for link in 0..part.links {
         source = Source { link: links_before + link, bits: part.bits }
         for channel in 0..part.channels {
-          size = part.before + 1 + part.after
-          samples = List.filled_by(size, row => "{source.sample(first + row, channel)}").join(" ")
-          expected.push("{collision},{part.name}/{link}/{channel},{first},{samples}")
+          samples = List.filled_by(part.before + 1 + part.after, row => {
+            sample = model.Sample {
+              channel: model.Channel { part: index, link, channel },
+              tick: first + row,
+            }
+
+            if sample.is_empty(world.parts) { "-" } else { "{source.sample(sample.tick, channel)}" }
+          })
+
+          lines.push("{collision},{part.name}/{link}/{channel},{first},{samples.join(" ")}")
         }
       }
 
@@ -332,5 +457,11 @@ test "events prints the window of each trigger that the model accepts" (seed: In
     }
   }
 
-  with_tool(() => { expect lines_of("events", world) == expected })
+  lines
+}
+
+test "events prints the window of each trigger that the model accepts" (seed: Int) with scenarios {
+  with_tool(() => {
+    for world in model.worlds(seed) { expect lines_of("events", world) == true_events(world) }
+  })
 }
