@@ -36,6 +36,14 @@ pub simd fn Hits.count(self, tick: Int) -> Int {
   total
 }
 
+// Adds one to the count of each channel that has a hit in this tick.
+pub simd fn Hits.add_to(self, tick: Int, edit counts: [Int]) {
+  require counts.size == @channels()
+
+  key = @row_key(tick)
+  for channel, threshold in @thresholds { counts[channel] += Int(draw(key, channel) < threshold) }
+}
+
 // Returns the channel of a tick's hit that has this many hits below it.
 pub fn Hits.channel_of_hit(self, tick: Int, hits_below: Int) -> Size {
   proved require 0 <= hits_below < @in_row(tick, @channels())

@@ -282,6 +282,43 @@ test "a trace can name an empty sample that waits too long" with scenarios {
   })
 }
 
+test "a sweep has a row for each link that lacked room, with its noisiest channel" with scenarios {
+  with_tool(() => {
+    expect run_command("sweep 8 12 24 {pixel_run} --occupancy noisy") == printed("""
+      14 channels on 4 links, 5 collisions
+
+      depth  missed   fraction  channels responsible  overwritten  no room  sole cause  noisiest     hits
+          8       5  100.0000%  pix/2/0-3                       0        4           4  pix/2/0   8 of 16
+                                pix/0-2/0-3                     1        0           0
+                                cal/0/0-1                       1        0           0
+         12       3   60.0000%  pix/2/0-3                       0        3           2  pix/2/0   6 of 12
+                                pix/1/2-3                       0        1           0  pix/1/2    2 of 2
+         24       0    0.0000%  none
+
+      depth  events checked  samples in events  samples sent
+          8               0                  0             0
+         12               2                 52            16
+         24               5                130            40
+      """)
+  })
+}
+
+test "masking a noisy link takes away its row" with scenarios {
+  with_tool(() => {
+    write_file("masked", "pix 0\npix/1/2 100\npix/2/0-1 100\npix/2 0.0  # masked\n")
+    result = run_command("sweep 8 12 --timing-only --seed 7 {pixel_run} --occupancy masked")
+    expect result == printed("""
+      14 channels on 4 links, 5 collisions
+
+      depth  missed  fraction  channels responsible  overwritten  no room  sole cause  noisiest    hits
+          8       2  40.0000%  pix/0-2/0-3                     1        0           0
+                               pix/1/2-3                       0        1           1  pix/1/2   2 of 2
+                               cal/0/0-1                       1        0           0
+         12       1  20.0000%  pix/1/2-3                       0        1           1  pix/1/2   2 of 2
+      """)
+  })
+}
+
 test "a bad occupancy file is refused" with scenarios {
   with_tool(() => {
     for (command, text, message) in [
@@ -389,43 +426,59 @@ fn up_to(first: Int, last: Int) -> Text {
   if first < last { "{first}-{last}" } else { "{last}" }
 }
 
+fn noisiest_cells(link_name: Str, hits: [Int]) -> Text {
+  if hits.sum() == 0 { return "" }
+  var most = 0
+  for channel, count in hits {
+    if count > hits[most] { most = channel }
+  }
+
+  " {link_name}/{most} {hits[most]} of {hits.sum()}"
+}
+
 // The rows of blame, with single spaces. The most refusals come first, and ties in the file's
 // order.
-fn true_blame(parts: [Part], outcomes: [Outcome]) -> List<Text> {
+fn true_blame(world: World, outcomes: [Outcome]) -> List<Text> {
   var rows = List<(Int, Int, Text)>()
-  for index, part in parts {
-    failures = outcomes.filter_map(outcome => outcome.failure_in(index))
+  for place, culprit in model.culprits(world.parts) {
+    part = world.parts[culprit.part]
+    failures = outcomes.filter_map(outcome => outcome.failure_of(world.parts, culprit))
     samples = failures.flat_map(failure => failure.samples)
     lowest = samples.map(sample => sample.channel.channel).min() else continue
     overwritten = failures.count(failure => failure.is_overwritten)
     alone = outcomes.count(outcome => {
-      failed = outcome.overwritten + outcome.lost
-      not failed.is_empty() and failed.all(sample => sample.channel.part == index)
+      outcome.failure_of(world.parts, culprit) is not none and outcome.has_sole_cause(world.parts)
     })
 
-    channels = "{part.name}/{up_to(0, part.links - 1)}/{up_to(lowest, part.channels - 1)}"
-    rows.push(
-      (-failures.size, index, "{channels} {overwritten} {failures.size - overwritten} {alone}")
-    )
+    links = if culprit.link is some(link) { "{link}" } else { up_to(0, part.links - 1) }
+    channels = "{part.name}/{links}/{up_to(lowest, part.channels - 1)}"
+    counts = "{overwritten} {failures.size - overwritten} {alone}"
+    noisiest = noisiest_cells("{part.name}/{links}", world.hits_of(outcomes, culprit))
+    rows.push((-failures.size, place, "{channels} {counts}{noisiest}"))
   }
 
   if rows.is_empty() { ["none"] } else { rows.sorted().map(row => row.2) }
 }
 
-test "a sweep prints the model's misses, blame and traffic" (seed: Int) with scenarios {
-  world = model.random_world(seed)
+fn check_sweep(world: World) {
   modeled = model.run(world)
   kept = modeled.outcomes.count(outcome => outcome.is_accepted())
   missed = world.triggers.size - kept
   percent = (F64(100 * missed) / F64(world.triggers.size)).to_fixed(4)
-  var blame = true_blame(world.parts, modeled.outcomes)
+  var blame = true_blame(world, modeled.outcomes)
   blame[0] = "{world.depth} {missed} {percent}% {blame[0]}"
-  event_size = world.parts.sum(part => part.links * part.channels * (part.before + 1 + part.after))
-  counts = [world.depth, kept, kept * event_size, modeled.samples_sent]
+  counts = [world.depth, kept, kept * world.samples_in_event(), modeled.samples_sent]
+  printed_lines = lines_of("sweep", world)
+  lines = printed_lines.map(line => line.words().list().join(" "))
+  expect lines[2].ends_with("sole cause noisiest hits") == not world.occupancy.is_empty()
+  expect lines[3..lines.size - 3] == blame
+  expect lines.last() == counts.map(count => count.with_commas()).join(" ")
+  expect lines_of("sweep --timing-only", world) == printed_lines[..lines.size - 3]
+}
+
+test "a sweep prints the model's misses, blame and traffic" (seed: Int) with scenarios {
   with_tool(() => {
-    lines = lines_of("sweep", world).map(line => line.words().list().join(" "))
-    expect lines[3..lines.size - 3] == blame
-    expect lines.last() == counts.map(count => count.with_commas()).join(" ")
+    for world in model.worlds(seed) { check_sweep(world) }
   })
 }
 

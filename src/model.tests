@@ -178,6 +178,25 @@ pub fn World.samples_in_event(self) -> Int {
   @parts.sum(part => part.links * part.channels * (part.before + 1 + part.after))
 }
 
+// Counts each channel's hits in the whole window of each trigger that a link lacked room for.
+pub fn World.hits_of(self, outcomes: [Outcome], culprit: Culprit) -> List<Int> {
+  link = culprit.link else return []
+  part = @parts[culprit.part]
+  var ticks = List<Int>()
+  for number, trigger in @triggers {
+    if outcomes[number].failure_of(@parts, culprit) is none { continue }
+    for tick in trigger.collision - part.before..=trigger.collision + part.after {
+      ticks.push(tick)
+    }
+  }
+
+  if ticks.is_empty() { return [] }
+  List.filled_by(part.channels, number => {
+    channel = Channel { part: culprit.part, link, channel: number }
+    ticks.count(tick => not Sample { channel, tick }.is_empty(@parts))
+  })
+}
+
 pub data Run { outcomes: List<Outcome>, samples_sent: Int }
 
 pub fn run(world: World) -> Run {

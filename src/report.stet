@@ -111,6 +111,7 @@ fn miss_table(parts: [Part], trials: [Trial]) -> Text {
     ["depth", "missed", "fraction", "channels responsible", "overwritten", "no room", "sole cause"],
   ]
 
+  if parts.any(part => part.is_suppressed()) { rows[0] += ["noisiest", "hits"] }
   for trial in trials {
     counts = trial.tally
     fraction = percent_text(counts.missed, counts.kept + counts.missed)
@@ -122,7 +123,7 @@ fn miss_table(parts: [Part], trials: [Trial]) -> Text {
     }
   }
 
-  unicode.format_table(rows, [:right, :right, :right, :left, :right, :right, :right])
+  unicode.format_table(rows, [:right, :right, :right, :left, :right, :right, :right, :left, :right])
 }
 
 // Has four decimal places, or as many as it takes for a single collision to show.
@@ -154,12 +155,17 @@ fn blame_rows(parts: [Part], trial: Trial) -> List<List<Text>> {
 fn Culprit.cells(self) -> List<Text>? {
   lowest = try @blame.lowest_channel
   links = range_text(@link else 0, @link else (@part.links - 1))
-  cells: List<Text> = [
+  var cells: List<Text> = [
     "{@part.name}/{links}/{range_text(lowest, @part.channels - 1)}",
     @blame.overwritten.with_commas(),
     @blame.no_room.with_commas(),
     @blame.sole_cause.with_commas(),
   ]
+
+  if @link is some(link) and @blame.noisiest() is some(channel) {
+    cells.push(@part.channel_name(link, channel))
+    cells.push("{@blame.hits[channel].with_commas()} of {@blame.hits.sum().with_commas()}")
+  }
 
   cells
 }

@@ -42,7 +42,7 @@ fn count_verdicts(parts: [Part], depth: Depth, offered: [Trigger]) -> Tally {
   for index, trigger in offered {
     invariant decider.is_ready_for(offered[index..]) and counts.kept + counts.missed == index
 
-    counts.add(decider.decide(trigger))
+    counts.add(parts, trigger.collision, decider.decide(trigger))
   }
 
   counts

@@ -12,7 +12,7 @@ fn blame_in(world: model.World, outcomes: [model.Outcome], culprit: model.Culpri
     for sample in failure.samples { channels.push(sample.channel.channel) }
   }
 
-  Blame { ..blame, lowest_channel: channels.min() }
+  Blame { ..blame, lowest_channel: channels.min(), hits: world.hits_of(outcomes, culprit) }
 }
 
 test "each depth's counts and blame are the model's" (seed: Int) {
