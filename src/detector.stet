@@ -34,6 +34,9 @@ pub fn Part.channel_name(self, link: Int, channel: Int) -> Text { "{@name}/{link
 
 pub fn Part.window_size(self) -> Int { @before + 1 + @after }
 
+// The bits that one tick's samples take on a link, unless the part is suppressed.
+pub fn Part.row_bits(self) -> Int { @channels * @bits }
+
 // The fewest bits that can number a link's channels.
 pub fn Part.address_bits(self) -> Int {
   claim 0 <= result <= 20 and @channels <= 1 << result
@@ -56,12 +59,6 @@ pub fn Part.count_sent(self, link: Size, start: Int, end: Int) -> Int {
   var total = 0
   for tick in start..end { total += @hits[link].count(tick) }
   total
-}
-
-// Each link of a suppressed part has its own queue. Another part's links all send the same bits at
-// the same times, so link 0's queue stands for them all.
-pub fn Part.queue_count(self) -> Count {
-  if @is_suppressed() { @links } else { 1 }
 }
 
 pub fn channel_count(parts: [Part]) -> Int { parts.sum(part => part.links * part.channels) }
@@ -145,6 +142,12 @@ pub spec fn Part.sent_in_rows(self, link: Int, start: Int, end: Int) -> Int {
 
 pub spec fn Part.bits_in_rows(self, link: Int, start: Int, end: Int) -> Int {
   @sent_in_rows(link, start, end) * @sample_bits()
+}
+
+// Each link of a suppressed part has its own queue. Another part's links all send the same bits at
+// the same times, so link 0's queue stands for them all.
+pub spec fn Part.queue_count(self) -> Count {
+  if @is_suppressed() { @links } else { 1 }
 }
 
 pub spec fn Part.queue_of(self, link: Int) -> Int {

@@ -10,6 +10,7 @@
 // known at once whether each will be gone before its ring comes round to it.
 //
 // In a suppressed part, an empty sample takes no bits, but it waits its turn like any other.
+import hint
 import ./detector { Part, Rate, Ticks, max_ticks }
 import ./triggers { Tick, Trigger }
 import ./windows { Accepted, Neighbors, Span }
@@ -41,21 +42,22 @@ pub type Gate {
   pub readonly depth: Depth,
   pub readonly min_delay: Ticks,
   accepted: Accepted,
-  pub readonly clock: Tick,   // when the last accepted trigger was decided
-  backlogs: List<List<Int>>,  // for each queue of each part, the pinned bits that it had then
+  pub readonly clock: Tick,  // when the last accepted trigger was decided
+  backlogs: List<Int>,  // for each part, the pinned bits that each of its links had to send then
+  link_backlogs: List<List<Int>>,  // a suppressed part has these instead, one for each link
 }
-  claim @backlogs.size == @parts.size
-  claim every index, part in @parts { @backlogs[index].size == part.queue_count() }
+  claim @backlogs.size == @parts.size and @link_backlogs.size == @parts.size
+  claim every index, part in @parts { @link_backlogs[index].size == part.hits.size }
   claim every part in @parts { part.after <= @min_delay }
   // No link ever owes more than it can send in one turn of the rings.
+  claim every index, part in @parts { 0 <= @backlogs[index] <= @depth * part.rate }
   claim every index, part in @parts {
-    every bits in @backlogs[index] { 0 <= bits <= @depth * part.rate }
+    every bits in @link_backlogs[index] { 0 <= bits <= @depth * part.rate }
   }
 
 pub fn Gate.new(parts: [Part], depth: Depth) -> Gate {
   claim every collision: Tick { not result.accepted.has(collision) }
-  claim result.parts == parts and result.depth == depth
-  claim every queues in result.backlogs { queues.all(bits => bits == 0) }
+  claim result.parts == parts and result.depth == depth and result.backlogs.all(bits => bits == 0)
   claim result.is_idle() and result.clock == 0
   claim any part in parts { result.min_delay == part.after }
 
@@ -65,7 +67,8 @@ pub fn Gate.new(parts: [Part], depth: Depth) -> Gate {
     min_delay: detector.min_delay(parts),
     accepted: Accepted.new(),
     clock: 0,
-    backlogs: parts.map(part => List.filled(part.queue_count(), 0)),
+    backlogs: List.filled(parts.size, 0),
+    link_backlogs: parts.map(part => List.filled(part.hits.size, 0)),
   }
 }
 
@@ -143,9 +146,9 @@ fn Gate.find_part_fault(self, index: Size, order: Order) -> Fault? {
 
   // If a link is slower than its channels, it falls further behind with each tick that it sends,
   // and the last is in the most danger. Otherwise the first is.
-  row_bits = part.channels * part.bits
+  row_bits = part.row_bits()
   tick = if row_bits > part.rate { span.end - 1 } else { span.start }
-  backlog = backlog_after(@backlogs[index][0], part.rate, now - @clock, @depth)
+  backlog = backlog_after(@backlogs[index], part.rate, now - @clock, @depth)
   bits_ahead = backlog + (tick - span.start) * row_bits
   spare_bits = (tick + @depth - now) * part.rate - bits_ahead
   if spare_bits >= row_bits { return none }
@@ -167,12 +170,13 @@ fn Gate.find_link_fault(self, index: Size, link: Size, order: Order) -> Fault? {
     fault.part == index and fault.link == link and @is_true(fault, order)
   }
 
+  hint.no_inline()  // It would slow down the loop over the other parts.
   part = @parts[index]
   hits = part.hits[link]
   hit_bits = part.sample_bits()
   now = order.trigger.decision
   span = windows.unshared(part, order.trigger.collision, order.neighbors)
-  var bits_ahead = backlog_after(@backlogs[index][link], part.rate, now - @clock, @depth)
+  var bits_ahead = backlog_after(@link_backlogs[index][link], part.rate, now - @clock, @depth)
   var found: Fault? = none
   for tick in span.start..span.end {
     spare_bits = (tick + @depth - now) * part.rate - bits_ahead
@@ -198,16 +202,35 @@ fn Gate.pin(edit self, order: Order) {
   spec before = self
   for index, part in @parts {
     span = windows.unshared(part, order.trigger.collision, order.neighbors)
-    for queue, edit bits in @backlogs[index] {
-      proof fragment_fits(before, index, queue, order)
-
-      added = part.count_sent(queue, span.start, span.end) * part.sample_bits()
-      bits = backlog_after(bits, part.rate, now - @clock, @depth) + added
+    if part.is_suppressed() {
+      pin_hits(part, span, now - @clock, @depth, edit @link_backlogs[index])
+    } else {
+      proof fragment_fits(before, index, 0, order)
+      backlog = backlog_after(@backlogs[index], part.rate, now - @clock, @depth)
+      @backlogs[index] = backlog + span.size() * part.row_bits()
     }
   }
 
   @clock = now
   @accepted.add(order.trigger.collision)
+}
+
+// Lets each link of a suppressed part send for some ticks, and then adds a fragment's hits to its
+// backlog.
+fn pin_hits(part: Part, fragment: Span, ticks: Int, depth: Depth, edit backlogs: [Int]) {
+  proved require backlogs.size == part.links, ticks >= 0
+  proved require every bits in backlogs { 0 <= bits <= depth * part.rate }
+  claim every link, bits in backlogs {
+    bits
+      == max((old backlogs)[link] - ticks * part.rate, 0)
+        + part.bits_in_rows(link, fragment.start, fragment.end)
+  }
+
+  hint.no_inline()  // It would slow down the loop over the other parts.
+  for link, edit bits in backlogs {
+    added = part.count_sent(link, fragment.start, fragment.end) * part.sample_bits()
+    bits = backlog_after(bits, part.rate, ticks, depth) + added
+  }
 }
 
 // What's left of a link's backlog once it has been sending for some ticks.
@@ -221,9 +244,13 @@ fn backlog_after(bits: Int, rate: Rate, ticks: Int, depth: Depth) -> Int {
 
 // The rest of this file defines the terms of the claims above, one sample at a time.
 
+spec fn Gate.backlog(self, index: Int, queue: Int) -> Int {
+  if @parts[index].is_suppressed() { @link_backlogs[index][queue] } else { @backlogs[index] }
+}
+
 // What one of a part's queues still has to send as a tick begins.
 spec fn Gate.queued_bits(self, index: Int, queue: Int, now: Int) -> Int {
-  max(@backlogs[index][queue] - (now - @clock) * @parts[index].rate, 0)
+  max(@backlog(index, queue) - (now - @clock) * @parts[index].rate, 0)
 }
 
 spec fn Gate.fragment(self, index: Int, order: Order) -> Span {
@@ -314,8 +341,10 @@ spec fn Gate.has_pinned(self, before: Gate, order: Order) -> Bool {
       @accepted.has(collision)
         == (before.accepted.has(collision) or collision == order.trigger.collision)
     })
-    and every index, queues in @backlogs {
-      every queue, bits in queues { bits == before.bits_with(index, queue, order) }
+    and every index, part in @parts {
+      every queue in 0..part.queue_count() {
+        @backlog(index, queue) == before.bits_with(index, queue, order)
+      }
     }
 }
 
@@ -356,7 +385,7 @@ pub spec fn Gate.is_true_of(self, fault: Fault, trigger: Trigger) -> Bool {
 pub spec fn Gate.busy_until(self, index: Int, link: Int) -> Int {
   require 0 <= index < @parts.size, 0 <= link < @parts[index].links
 
-  @clock * @parts[index].rate + @backlogs[index][@parts[index].queue_of(link)]
+  @clock * @parts[index].rate + @backlog(index, @parts[index].queue_of(link))
 }
 
 // Whether the window of any accepted trigger has this tick.

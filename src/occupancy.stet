@@ -82,5 +82,6 @@ fn suppress(part: Part, levels: Levels, seed: Int) -> Part {
     links.push(Hits.new(seed, part.name, link, occupancies))
   }
 
+  // allow(slow-guard): checking the hits loops over the links, once for each part.
   Part { ..part, hits: links }
 }
