@@ -57,7 +57,12 @@ pub fn Part.count_sent(self, link: Size, start: Int, end: Int) -> Int {
 
   if not @is_suppressed() { return (end - start) * @channels }
   var total = 0
-  for tick in start..end { total += @hits[link].count(tick) }
+  for tick in start..end {
+    invariant total == @hits[link].in_rows(start, tick)
+
+    total += @hits[link].count(tick)
+  }
+
   total
 }
 
@@ -152,4 +157,12 @@ pub spec fn Part.queue_count(self) -> Count {
 
 pub spec fn Part.queue_of(self, link: Int) -> Int {
   if @is_suppressed() { link } else { 0 }
+}
+
+pub proof fn row_is_added(part: Part, link: Int, start: Int, tick: Int) {
+  require start <= tick
+  claim part.sent_in_rows(link, start, tick + 1)
+    == part.sent_in_rows(link, start, tick) + part.sent_in_rows(link, tick, tick + 1)
+  claim part.bits_in_rows(link, start, tick + 1)
+    == part.bits_in_rows(link, start, tick) + part.bits_in_rows(link, tick, tick + 1)
 }

@@ -23,16 +23,24 @@ pub fn sample_in(part: Part, row: [u16], channel: Size) -> u16? {
 
 // Whether these are the rows of consecutive ticks.
 pub fn Feed.matches(self, first_tick: Int, rows: [u16]) -> Bool {
-  require rows.size % row_size(@part) == 0
+  require @link < @part.links, rows.size % row_size(@part) == 0
   claim result == (rows == @rows(first_tick, first_tick + rows.size / row_size(@part)))
 
-  hits = @part.hits.get(@link) else return @source.matches(first_tick, @part.channels, rows)
+  hits = @part.hits.get(@link) else {
+    proof plain_rows_are_measured(self, first_tick, first_tick + rows.size / row_size(@part))
+    return @source.matches(first_tick, @part.channels, rows)
+  }
+
   size = row_size(@part)
   var measured = List.filled(@part.channels, u16(0)), expected = List.filled(size, u16(0))
   var all_match = true
   for index in 0..rows.size / size {
+    invariant measured.size == @part.channels and expected.size == size
+    invariant all_match == (rows[..index * size] == @rows(first_tick, first_tick + index))
+
     @source.fill(first_tick + index, @part.channels, edit measured)
     hits.suppress(first_tick + index, measured, edit expected)
+    prove expected == @row(first_tick + index)
     if rows[index * size..(index + 1) * size] != expected { all_match = false }
   }
 
@@ -40,6 +48,8 @@ pub fn Feed.matches(self, first_tick: Int, rows: [u16]) -> Bool {
 }
 
 pub spec fn Feed.row(self, tick: Int) -> [u16] {
+  claim if @link < @part.links { result.size == row_size(@part) }
+
   measured = @source.row(tick, @part.channels)
   if @part.hits.get(@link) is some(hits) { hits.suppressed(tick, measured) } else { measured }
 }
@@ -47,6 +57,15 @@ pub spec fn Feed.row(self, tick: Int) -> [u16] {
 // The rows of the ticks from start up to end, oldest first.
 pub spec fn Feed.rows(self, start: Int, end: Int) -> [u16] {
   decreases end - start
+  claim if start <= end and @link < @part.links { result.size == (end - start) * row_size(@part) }
 
   if end <= start { [] } else { @rows(start, end - 1) + @row(end - 1) }
+}
+
+proof fn plain_rows_are_measured(feed: Feed, start: Int, end: Int) {
+  require not feed.part.is_suppressed()
+  decreases end - start
+  claim feed.rows(start, end) == feed.source.rows(start, end, feed.part.channels)
+
+  if start < end { plain_rows_are_measured(feed, start, end - 1) }
 }

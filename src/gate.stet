@@ -12,6 +12,7 @@
 // In a suppressed part, an empty sample takes no bits, but it waits its turn like any other.
 import hint
 import ./detector { Part, Rate, Ticks, max_ticks }
+import ./hits { Hits }
 import ./triggers { Tick, Trigger }
 import ./windows { Accepted, Neighbors, Span }
 
@@ -109,7 +110,14 @@ pub fn Gate.decide(edit self, trigger: Trigger) -> Verdict {
 
   order = Order { trigger, neighbors: @accepted.neighbors(trigger.collision) }
   var faults = List<Fault>()
-  for index in 0..@parts.size { @add_faults(index, order, edit faults) }
+  for index in 0..@parts.size {
+    invariant are_in_order(faults)
+    invariant every fault in faults { fault.part < index and @is_true(fault, order) }
+    invariant every done in 0..index { @names_each_link(faults, done, order) }
+    invariant faults.is_empty() == every done in 0..index { @can_deliver(done, order) }
+
+    @add_faults(index, order, edit faults)
+  }
 
   if not faults.is_empty() { return :refused(faults) }
   @pin(order)
@@ -118,6 +126,15 @@ pub fn Gate.decide(edit self, trigger: Trigger) -> Verdict {
 
 fn Gate.add_faults(self, index: Size, order: Order, edit faults: List<Fault>) {
   require index < @parts.size, @is_in_turn(order.trigger)
+  proved require are_in_order(faults), every fault in faults { fault.part < index }
+  spec earlier = (old faults).size
+  claim faults.size >= earlier and faults[..earlier] == old faults and are_in_order(faults)
+  claim every at in earlier..faults.size {
+    faults[at].part == index and @is_true(faults[at], order)
+  }
+
+  claim (faults.size == earlier) == @can_deliver(index, order)
+  claim @names_each_link(faults, index, order)
 
   part = @parts[index]
   oldest = windows.window(part, order.trigger.collision).start
@@ -125,6 +142,18 @@ fn Gate.add_faults(self, index: Size, order: Order, edit faults: List<Fault>) {
     faults.push(Fault { part: index, cause: :overwritten, channel: 0, tick: oldest })
   } else if part.is_suppressed() {
     for link in 0..part.links {
+      invariant faults.size >= earlier and faults[..earlier] == old faults and are_in_order(faults)
+      invariant every at in earlier..faults.size {
+        faults[at].part == index
+          and (faults[at].link else link) < link
+          and @is_true(faults[at], order)
+      }
+
+      invariant (faults.size == earlier) == every done in 0..link { @has_room(index, done, order) }
+      invariant every done in 0..link {
+        @has_room(index, done, order) or any fault in faults { fault.covers(index, done) }
+      }
+
       if @find_link_fault(index, link, order) is some(fault) { faults.push(fault) }
     }
   } else if @find_part_fault(index, order) is some(fault) {
@@ -151,6 +180,14 @@ fn Gate.find_part_fault(self, index: Size, order: Order) -> Fault? {
   backlog = backlog_after(@backlogs[index], part.rate, now - @clock, @depth)
   bits_ahead = backlog + (tick - span.start) * row_bits
   spare_bits = (tick + @depth - now) * part.rate - bits_ahead
+  prove every other in span.start..span.end {
+    every channel in 0..part.channels {
+      @is_late(index, 0, order, other, channel)
+        == ((channel + 1) * part.bits > spare_bits + (other - tick) * (part.rate - row_bits))
+    }
+  }
+
+  prove every other in span.start..span.end { (other - tick) * (part.rate - row_bits) >= 0 }
   if spare_bits >= row_bits { return none }
   channel = max(spare_bits, 0) / part.bits
   prove every lower in 0..channel { @is_never_late(index, 0, order, lower) } by {
@@ -179,13 +216,46 @@ fn Gate.find_link_fault(self, index: Size, link: Size, order: Order) -> Fault? {
   var bits_ahead = backlog_after(@link_backlogs[index][link], part.rate, now - @clock, @depth)
   var found: Fault? = none
   for tick in span.start..span.end {
+    invariant bits_ahead
+      == @queued_bits(index, link, now) + hits.in_rows(span.start, tick) * hit_bits
+
+    // Of the samples so far, `found` is the earliest late one of the lowest channel that has any.
+    invariant every done in span.start..tick {
+      every channel in 0..(found?.channel else part.channels) {
+        not @is_late(index, link, order, done, channel)
+      }
+    }
+
+    invariant if found is some(fault) {
+      fault.part == index
+        and fault.link == link
+        and fault.cause is :no_room
+        and fault.channel < part.channels
+        and span.start <= fault.tick < tick
+        and (every channel in fault.channel..part.channels {
+          @is_late(index, link, order, fault.tick, channel)
+        })
+        and every done in span.start..fault.tick {
+          not @is_late(index, link, order, done, fault.channel)
+        }
+    }
+
     spare_bits = (tick + @depth - now) * part.rate - bits_ahead
     row_bits = hits.count(tick) * hit_bits
     bits_ahead += row_bits
-    if spare_bits >= row_bits { continue }
+    prove every each in 0..part.channels {
+      @is_late(index, link, order, tick, each)
+        == (hits.in_row(tick, each + 1) * hit_bits > spare_bits)
+    }
+
+    if spare_bits >= row_bits {
+      proof late_from(hits, tick, hit_bits, spare_bits, part.channels)
+      continue
+    }
 
     // If the samples ahead are still leaving, channel 0 is late even if it's empty.
     channel = if spare_bits < 0 { 0 } else { hits.channel_of_hit(tick, spare_bits / hit_bits) }
+    proof late_from(hits, tick, hit_bits, spare_bits, channel)
     if found is some(earlier) and earlier.channel <= channel { continue }
     found = Fault { part: index, link, cause: :no_room, channel, tick }
   }
@@ -200,12 +270,40 @@ fn Gate.pin(edit self, order: Order) {
 
   now = order.trigger.decision
   spec before = self
+  prove every index, part in @parts {
+    every queue in 0..part.queue_count() {
+      0 <= before.bits_with(index, queue, order) <= @depth * part.rate
+    }
+  } by {
+    fragment_fits(before, index, queue, order)
+  }
+
   for index, part in @parts {
+    invariant @backlogs.size == @parts.size and @link_backlogs.size == @parts.size
+    invariant every i in 0..@parts.size {
+      @backlogs[i]
+        == if i < index and not @parts[i].is_suppressed() {
+          before.bits_with(i, 0, order)
+        } else {
+          before.backlogs[i]
+        }
+    }
+
+    invariant every i in 0..@parts.size {
+      @link_backlogs[i].size == @parts[i].hits.size and every link, bits in @link_backlogs[i] {
+        bits
+          == if i < index {
+            before.bits_with(i, link, order)
+          } else {
+            before.link_backlogs[i][link]
+          }
+      }
+    }
+
     span = windows.unshared(part, order.trigger.collision, order.neighbors)
     if part.is_suppressed() {
       pin_hits(part, span, now - @clock, @depth, edit @link_backlogs[index])
     } else {
-      proof fragment_fits(before, index, 0, order)
       backlog = backlog_after(@backlogs[index], part.rate, now - @clock, @depth)
       @backlogs[index] = backlog + span.size() * part.row_bits()
     }
@@ -317,13 +415,17 @@ spec fn Gate.is_true(self, fault: Fault, order: Order) -> Bool {
 spec fn Gate.names_each_link(self, faults: [Fault], index: Int, order: Order) -> Bool {
   every queue in 0..@parts[index].queue_count() {
     (@has_window(index, order) and @has_room(index, queue, order))
-      or any fault in faults { fault.part == index and (fault.link else queue) == queue }
+      or any fault in faults { fault.covers(index, queue) }
   }
 }
 
 // Whether the faults are in the detector's order, and no two cover the same link.
 spec fn are_in_order(faults: [Fault]) -> Bool {
   every at in 1..faults.size { faults[at - 1].is_before(faults[at]) }
+}
+
+spec fn Fault.covers(self, index: Int, link: Int) -> Bool {
+  @part == index and (@link else link) == link
 }
 
 spec fn Fault.is_before(self, other: Fault) -> Bool {
@@ -460,5 +562,21 @@ proof fn fragment_fits(gate: Gate, index: Size, queue: Size, order: Order) {
   if span.start < span.end {
     prove gate.is_never_late(index, queue, order, gate.parts[index].channels - 1)
     prove not gate.is_late(index, queue, order, span.end - 1, gate.parts[index].channels - 1)
+  }
+}
+
+// If a tick's samples fit in the spare bits up to some channel, and that one doesn't, then it and
+// those above it are just the ones that don't.
+proof fn late_from(own: Hits, tick: Int, hit_bits: Int, spare_bits: Int, first: Int) {
+  require hit_bits > 0, first == 0 or own.in_row(tick, first) * hit_bits <= spare_bits
+  require first == own.channels() or own.in_row(tick, first + 1) * hit_bits > spare_bits
+  claim every channel in 0..own.channels() {
+    (own.in_row(tick, channel + 1) * hit_bits > spare_bits) == (channel >= first)
+  } by {
+    if channel < first {
+      hits.more_channels_have_more_hits(own, tick, channel + 1, first)
+    } else {
+      hits.more_channels_have_more_hits(own, tick, first + 1, channel + 1)
+    }
   }
 }

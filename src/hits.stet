@@ -11,9 +11,15 @@ const draws = 1 << 31  // A draw is less than this.
 pub type Hits {
   key: u64,               // a hash of the seed and the link's name
   thresholds: List<u32>,  // for each channel
-}
+} where thresholds.size < 1 << 32
 
 pub fn Hits.new(seed: Int, part_name: Str, link: Size, occupancies: [Occupancy]) -> Hits {
+  require occupancies.size < 1 << 32
+  claim result.channels() == occupancies.size and result.key == link_key(seed, part_name, link)
+  claim every channel, occupancy in occupancies {
+    result.thresholds[channel] == occupancy * draws / full_occupancy
+  }
+
   thresholds = occupancies.map(occupancy => u32(occupancy * draws / full_occupancy))
   Hits { key: link_key(seed, part_name, link), thresholds }
 }
@@ -32,7 +38,14 @@ pub simd fn Hits.count(self, tick: Int) -> Int {
 
   key = @row_key(tick)
   var total = u32(0)
-  for channel, threshold in @thresholds { total +%= u32(draw(key, channel) < threshold) }
+  for channel, threshold in @thresholds {
+    invariant total <= channel
+    invariant total == @in_row(tick, channel)
+
+    prove @has(tick, channel) == (draw(key, channel) < threshold)
+    total += u32(draw(key, channel) < threshold)
+  }
+
   total
 }
 
@@ -51,6 +64,9 @@ pub fn Hits.channel_of_hit(self, tick: Int, hits_below: Int) -> Size {
 
   var passed = 0
   for channel in 0..@channels() {
+    invariant passed == @in_row(tick, channel) and passed <= hits_below
+
+    prove @has(tick, channel) == @is_hit(tick, channel)
     if not @is_hit(tick, channel) { continue }
     if passed == hits_below { return channel }
     passed += 1
@@ -70,9 +86,19 @@ pub fn Hits.suppress(self, tick: Int, measured: [u16], edit row: [u16]) {
 
 simd fn Hits.keep_hits(self, tick: Int, measured: [u16], edit values: [u16], edit flags: [u16]) {
   require measured.size == @channels(), values.size == @channels(), flags.size == @channels()
+  claim every channel in 0..@channels() {
+    flags[channel] == u16(@has(tick, channel))
+      and values[channel] == if @has(tick, channel) { measured[channel] } else { 0 }
+  }
 
   key = @row_key(tick)
   for channel, threshold in @thresholds {
+    invariant every done in 0..channel {
+      flags[done] == u16(@has(tick, done))
+        and values[done] == if @has(tick, done) { measured[done] } else { 0 }
+    }
+
+    prove @has(tick, channel) == (draw(key, channel) < threshold)
     flag = u16(draw(key, channel) < threshold)
     values[channel] = flag * measured[channel]
     flags[channel] = flag
@@ -133,7 +159,54 @@ pub spec fn Hits.in_rows(self, start: Int, end: Int) -> Int {
 }
 
 pub spec fn Hits.suppressed(self, tick: Int, measured: [u16]) -> [u16] {
+  claim result.size == 2 * measured.size
+  claim every channel in 0..measured.size {
+    result[measured.size + channel] == u16(@has(tick, channel))
+      and result[channel] == if @has(tick, channel) { measured[channel] } else { 0 }
+  }
+
   channels = range_list(0, measured.size)
   channels.map(channel => if @has(tick, channel) { measured[channel] } else { u16(0) })
     + channels.map(channel => u16(@has(tick, channel)))
+}
+
+pub proof fn more_channels_have_more_hits(hits: Hits, tick: Int, fewer: Int, more: Int) {
+  require fewer <= more
+  decreases more - fewer
+  claim hits.in_row(tick, fewer) <= hits.in_row(tick, more)
+
+  if fewer < more { more_channels_have_more_hits(hits, tick, fewer, more - 1) }
+}
+
+// Raising a channel's occupancy never removes a hit, whatever becomes of the link's other channels.
+// Applied both ways, this says that its hits are the same if its occupancy is.
+pub proof fn raising_keeps_hits(
+  seed: Int,
+  part_name: Str,
+  link: Size,
+  before: [Occupancy],
+  after: [Occupancy],
+  tick: Int,
+  channel: Size,
+) {
+  require channel < before.size, channel < after.size, before[channel] <= after[channel]
+  require before.size < 1 << 32, after.size < 1 << 32
+  claim if Hits.new(seed, part_name, link, before).is_hit(tick, channel) {
+    Hits.new(seed, part_name, link, after).is_hit(tick, channel)
+  }
+}
+
+// A masked channel has no hits, and one at 100% has nothing else.
+pub proof fn extremes_are_certain(
+  seed: Int,
+  part_name: Str,
+  link: Size,
+  occupancies: [Occupancy],
+  tick: Int,
+  channel: Size,
+) {
+  require channel < occupancies.size < 1 << 32
+  claim if occupancies[channel] == 0 or occupancies[channel] == full_occupancy {
+    Hits.new(seed, part_name, link, occupancies).is_hit(tick, channel) == (occupancies[channel] > 0)
+  }
 }

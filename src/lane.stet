@@ -84,19 +84,25 @@ fn transfer(edit link: Link, edit inbox: Inbox, part: Part, now: Tick, fragment:
   claim link.is_wired_like(old link) and link.has_waited_until(now)
   claim link.busy_until()
     == (old link).begins(now) + part.bits_in_rows(link.number, fragment.start, fragment.end)
+  claim link.samples_sent
+    == old link.samples_sent + part.sent_in_rows(link.number, fragment.start, fragment.end)
   claim inbox.has_added(old inbox, now, fragment.start, fragment.end)
 
-  spec before = inbox
-  spec own = link.feed(part)
-  spec var next = fragment.start
-  link.send(part, now, fragment, (tick, row) => {
-    invariant inbox.has_added(before, now, fragment.start, next) and inbox.is_true_to(own)
+  link.begin_fragment(now)
+  for tick in fragment.start..fragment.end {
+    invariant link.is_wired_like(old link) and link.has_waited_until(now) and link.now >= now
+    invariant link.busy_until()
+      == (old link).begins(now) + part.bits_in_rows(link.number, fragment.start, tick)
+    invariant link.samples_sent
+      == old link.samples_sent + part.sent_in_rows(link.number, fragment.start, tick)
+    invariant inbox.has_added(old inbox, now, fragment.start, tick)
+      and inbox.is_true_to((old link).feed(part))
 
-    prove tick == next
     prove (old link).is_row_in_time(part, now, fragment, tick)
-    inbox.receive(tick, row)
-    spec next += 1
-  })
+    proof detector.row_is_added(part, link.number, fragment.start, tick)
+    link.send_row(part, proof_only(now), tick)
+    inbox.receive(tick, link.sent_row(tick))
+  }
 }
 
 // Whether the lane has sent just what the gate has accepted, and took the time that it reckoned.

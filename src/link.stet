@@ -1,7 +1,7 @@
 // A link, which drains its channels' rings at a fixed rate. It keeps its own time and doesn't trust
 // the gate's: if a pinned sample were overwritten before its turn, reading it would panic.
 import ./detector { Part, Rate, max_ticks }
-import ./feed { Feed }
+import ./feed { Feed, row_size }
 import ./gate { Depth }
 import ./rings { Rings }
 import ./triggers { Tick }
@@ -14,6 +14,7 @@ pub type Link {
   pub readonly now: Int,  // the tick in which the latest bit is sent
   bits_used: Int,         // of the `rate` that it can send in that tick
   pub readonly samples_sent: Int,
+  suppressed: List<u16>,  // the latest row, if the part is suppressed
 }
   claim 0 <= @bits_used <= @rate
   claim @rings.next_tick <= @now + 1
@@ -24,46 +25,64 @@ pub fn Link.new(feed: Feed, depth: Depth) -> Link {
   claim result.busy_until() == 0 and result.has_waited_until(0)
 
   rings = Rings.new(feed.source, feed.part.channels, depth)
-  Link { number: feed.link, rings, rate: feed.part.rate, now: 0, bits_used: 0, samples_sent: 0 }
+  size = if feed.part.is_suppressed() { row_size(feed.part) } else { 0 }
+  Link {
+    number: feed.link,
+    rings,
+    rate: feed.part.rate,
+    now: 0,
+    bits_used: 0,
+    samples_sent: 0,
+    suppressed: List.filled(size, 0),
+  }
 }
 
-// Sends a fragment, which is the samples that one trigger has pinned, after all earlier ones. Each
-// row is read from the rings in the tick when its last sample leaves, and passed to `deliver`.
-pub fn Link.send(edit self, part: Part, decision: Tick, fragment: Span, deliver: fn(Int, [u16])) {
-  proved require @serves(part, @rings.depth), @is_in_time(part, decision, fragment)
-  spec begins = old @begins(decision)
-  claim @busy_until() == begins + part.bits_in_rows(@number, fragment.start, fragment.end)
-  claim @samples_sent
-    == old @samples_sent + part.sent_in_rows(@number, fragment.start, fragment.end)
-  claim @is_wired_like(old self) and @has_waited_until(decision)
+// Gets ready for a fragment, which is the samples that one trigger has pinned. They follow all
+// earlier ones.
+pub fn Link.begin_fragment(edit self, decision: Tick) {
+  proved require @has_waited_until(decision)
+  claim @busy_until() == (old self).begins(decision)
+    and @has_waited_until(decision)
+    and @now >= decision
+  claim @is_wired_like(old self) and @samples_sent == old @samples_sent
 
   if @now < decision { (@now, @bits_used) = (decision, 0) }
-  sample_bits = part.sample_bits()
-  var suppressed = List<u16>()
-  for tick in fragment.start..fragment.end {
-    invariant @busy_until() == begins + part.bits_in_rows(@number, fragment.start, tick)
-    invariant @is_wired_like(old self)
+}
 
-    count = part.count_sent(@number, tick, tick + 1)
-    @spend(count * sample_bits)
-    @samples_sent += count
-    prove (old self).is_row_in_time(part, decision, fragment, tick)
-    prove @now * @rate < (tick + @rings.depth) * @rate
-    if part.hits.get(@number) is some(hits) {
-      suppressed.grow_to(feed.row_size(part), 0)
-      hits.suppress(tick, @rings.row(tick), edit suppressed)
-      deliver(tick, suppressed)
-    } else {
-      deliver(tick, @rings.row(tick))
-    }
+// Sends a row of the fragment, and leaves the link in the tick when its last sample leaves. That's
+// when it's read from the rings.
+pub inline fn Link.send_row(edit self, part: Part, decision: ProofOnly<Tick>, tick: Int) {
+  spec count = part.sent_in_rows(old @number, tick, tick + 1)
+  spec bits = part.bits_in_rows(old @number, tick, tick + 1)
+  proved require @serves(part, @rings.depth), @has_waited_until(decision)
+  proved require @now >= decision, -max_ticks <= tick <= decision < tick + @rings.depth
+  proved require @busy_until() + bits <= (tick + @rings.depth) * @rate
+  claim @busy_until() == (old self).busy_until() + bits
+  claim @samples_sent == old @samples_sent + count
+  claim @is_wired_like(old self) and @has_waited_until(decision) and @now >= decision
+  claim @rings.holds(tick) and @sent_row(tick) == @feed(part).row(tick)
+
+  sent = part.count_sent(@number, tick, tick + 1)
+  @spend(sent * part.sample_bits())
+  @samples_sent += sent
+  prove @now * @rate < (tick + @rings.depth) * @rate
+  if part.hits.get(@number) is some(hits) {
+    hits.suppress(tick, @rings.row(tick), edit @suppressed)
   }
+}
+
+// The row that has just been sent, which is this tick's.
+pub fn Link.sent_row(self, tick: Int) -> [u16] {
+  proved require @rings.holds(tick)
+
+  if @suppressed.is_empty() { @rings.row(tick) } else { @suppressed }
 }
 
 // Lets the time pass that some bits take, while the rings go on recording.
 inline fn Link.spend(edit self, added_bits: Int) {
   proved require added_bits >= 0
   claim @busy_until() == (old self).busy_until() + added_bits
-  claim @now * @rate < @busy_until() or (@now == old @now and old @bits_used == 0)
+  claim @bits_used > 0 or (@now == old @now and old @bits_used == 0)
   claim @rings.next_tick == @now + 1
   claim @is_wired_like(old self) and @samples_sent == old @samples_sent
 
@@ -111,6 +130,7 @@ pub spec fn Link.serves(self, part: Part, depth: Int) -> Bool {
     and @rings.channels == part.channels
     and @rings.depth == depth
     and @rate == part.rate
+    and @suppressed.size == if part.is_suppressed() { row_size(part) } else { 0 }
 }
 
 pub spec fn Link.is_wired_like(self, other: Link) -> Bool {
@@ -119,4 +139,5 @@ pub spec fn Link.is_wired_like(self, other: Link) -> Bool {
     and @rings.channels == other.rings.channels
     and @rings.depth == other.rings.depth
     and @rate == other.rate
+    and @suppressed.size == other.suppressed.size
 }

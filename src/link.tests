@@ -12,6 +12,14 @@ fn link_of(served: Part, depth: Depth) -> Link {
   Link.new(Feed { part: served, link: 0, source }, depth)
 }
 
+fn Link.send(edit self, served: Part, decision: Tick, fragment: Span, deliver: fn(Int, [u16])) {
+  @begin_fragment(decision)
+  for tick in fragment.start..fragment.end {
+    @send_row(served, proof_only(decision), tick)
+    deliver(tick, @sent_row(tick))
+  }
+}
+
 // Returns the tick in which the fragment's last bit leaves.
 fn Link.send_checked(edit self, decision: Tick, start: Int, end: Int) -> Int {
   var next = start
