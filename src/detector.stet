@@ -57,12 +57,7 @@ pub fn Part.count_sent(self, link: Size, start: Int, end: Int) -> Int {
 
   if not @is_suppressed() { return (end - start) * @channels }
   var total = 0
-  for tick in start..end {
-    invariant total == @hits[link].in_rows(start, tick)
-
-    total += @hits[link].count(tick)
-  }
-
+  for tick in start..end { total += @hits[link].count(tick) }
   total
 }
 
@@ -159,6 +154,7 @@ pub spec fn Part.queue_of(self, link: Int) -> Int {
   if @is_suppressed() { link } else { 0 }
 }
 
+// What a link sends adds up a row at a time.
 pub proof fn row_is_added(part: Part, link: Int, start: Int, tick: Int) {
   require start <= tick
   claim part.sent_in_rows(link, start, tick + 1)

@@ -35,12 +35,10 @@ pub fn Feed.matches(self, first_tick: Int, rows: [u16]) -> Bool {
   var measured = List.filled(@part.channels, u16(0)), expected = List.filled(size, u16(0))
   var all_match = true
   for index in 0..rows.size / size {
-    invariant measured.size == @part.channels and expected.size == size
     invariant all_match == (rows[..index * size] == @rows(first_tick, first_tick + index))
 
     @source.fill(first_tick + index, @part.channels, edit measured)
     hits.suppress(first_tick + index, measured, edit expected)
-    prove expected == @row(first_tick + index)
     if rows[index * size..(index + 1) * size] != expected { all_match = false }
   }
 

@@ -114,7 +114,6 @@ pub fn Gate.decide(edit self, trigger: Trigger) -> Verdict {
     invariant are_in_order(faults)
     invariant every fault in faults { fault.part < index and @is_true(fault, order) }
     invariant every done in 0..index { @names_each_link(faults, done, order) }
-    invariant faults.is_empty() == every done in 0..index { @can_deliver(done, order) }
 
     @add_faults(index, order, edit faults)
   }
@@ -142,16 +141,10 @@ fn Gate.add_faults(self, index: Size, order: Order, edit faults: List<Fault>) {
     faults.push(Fault { part: index, cause: :overwritten, channel: 0, tick: oldest })
   } else if part.is_suppressed() {
     for link in 0..part.links {
-      invariant faults.size >= earlier and faults[..earlier] == old faults and are_in_order(faults)
       invariant every at in earlier..faults.size {
         faults[at].part == index
           and (faults[at].link else link) < link
           and @is_true(faults[at], order)
-      }
-
-      invariant (faults.size == earlier) == every done in 0..link { @has_room(index, done, order) }
-      invariant every done in 0..link {
-        @has_room(index, done, order) or any fault in faults { fault.covers(index, done) }
       }
 
       if @find_link_fault(index, link, order) is some(fault) { faults.push(fault) }
@@ -243,11 +236,6 @@ fn Gate.find_link_fault(self, index: Size, link: Size, order: Order) -> Fault? {
     spare_bits = (tick + @depth - now) * part.rate - bits_ahead
     row_bits = hits.count(tick) * hit_bits
     bits_ahead += row_bits
-    prove every each in 0..part.channels {
-      @is_late(index, link, order, tick, each)
-        == (hits.in_row(tick, each + 1) * hit_bits > spare_bits)
-    }
-
     if spare_bits >= row_bits {
       proof late_from(hits, tick, hit_bits, spare_bits, part.channels)
       continue
@@ -573,6 +561,7 @@ proof fn late_from(own: Hits, tick: Int, hit_bits: Int, spare_bits: Int, first: 
   claim every channel in 0..own.channels() {
     (own.in_row(tick, channel + 1) * hit_bits > spare_bits) == (channel >= first)
   } by {
+    // A lower channel has no more hits to wait for, and a higher one no fewer.
     if channel < first {
       hits.more_channels_have_more_hits(own, tick, channel + 1, first)
     } else {

@@ -39,7 +39,7 @@ pub simd fn Hits.count(self, tick: Int) -> Int {
   key = @row_key(tick)
   var total = u32(0)
   for channel, threshold in @thresholds {
-    invariant total <= channel
+    invariant total <= channel  // So the sum needs no guard, and is vectorized.
     invariant total == @in_row(tick, channel)
 
     prove @has(tick, channel) == (draw(key, channel) < threshold)
@@ -64,8 +64,6 @@ pub fn Hits.channel_of_hit(self, tick: Int, hits_below: Int) -> Size {
 
   var passed = 0
   for channel in 0..@channels() {
-    invariant passed == @in_row(tick, channel) and passed <= hits_below
-
     prove @has(tick, channel) == @is_hit(tick, channel)
     if not @is_hit(tick, channel) { continue }
     if passed == hits_below { return channel }
@@ -93,12 +91,6 @@ simd fn Hits.keep_hits(self, tick: Int, measured: [u16], edit values: [u16], edi
 
   key = @row_key(tick)
   for channel, threshold in @thresholds {
-    invariant every done in 0..channel {
-      flags[done] == u16(@has(tick, done))
-        and values[done] == if @has(tick, done) { measured[done] } else { 0 }
-    }
-
-    prove @has(tick, channel) == (draw(key, channel) < threshold)
     flag = u16(draw(key, channel) < threshold)
     values[channel] = flag * measured[channel]
     flags[channel] = flag

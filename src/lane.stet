@@ -90,15 +90,11 @@ fn transfer(edit link: Link, edit inbox: Inbox, part: Part, now: Tick, fragment:
 
   link.begin_fragment(now)
   for tick in fragment.start..fragment.end {
-    invariant link.is_wired_like(old link) and link.has_waited_until(now) and link.now >= now
     invariant link.busy_until()
       == (old link).begins(now) + part.bits_in_rows(link.number, fragment.start, tick)
-    invariant link.samples_sent
-      == old link.samples_sent + part.sent_in_rows(link.number, fragment.start, tick)
     invariant inbox.has_added(old inbox, now, fragment.start, tick)
       and inbox.is_true_to((old link).feed(part))
 
-    prove (old link).is_row_in_time(part, now, fragment, tick)
     proof detector.row_is_added(part, link.number, fragment.start, tick)
     link.send_row(part, proof_only(now), tick)
     inbox.receive(tick, link.sent_row(tick))

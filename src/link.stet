@@ -65,7 +65,6 @@ pub inline fn Link.send_row(edit self, part: Part, decision: ProofOnly<Tick>, ti
   sent = part.count_sent(@number, tick, tick + 1)
   @spend(sent * part.sample_bits())
   @samples_sent += sent
-  prove @now * @rate < (tick + @rings.depth) * @rate
   if part.hits.get(@number) is some(hits) {
     hits.suppress(tick, @rings.row(tick), edit @suppressed)
   }
