@@ -25,7 +25,7 @@ Simulates the readout buffers of a particle detector. Every channel records into
       384          19,977      1,749,026,304  1,565,437,440
       512          20,000      1,751,040,000  1,566,327,808
 
-A depth is the samples that each ring holds. Channels are named `part/link/channel`, and a row lists those that were at fault at least once. Several parts can be at fault in one refusal, so `sole cause` counts the refusals in which a part was the only one.
+A depth is the samples that each ring holds. Channels are named `part/link/channel`, and a row lists those that were at fault at least once. Several parts can be at fault in one refusal, so `sole cause` counts the refusals in which no other row was.
 
 That takes a second or two for each depth on four cores. The rings go on recording between triggers, so deep rings with rare triggers take much longer: `sweep 32768 --spacing 40000` takes over a minute and a half. `--timing-only` moves no samples, and finds the same misses at about ten million collisions a second, whatever the depth:
 
@@ -33,7 +33,7 @@ That takes a second or two for each depth on four cores. The rings go on recordi
 
 A run needs memory for:
 - **Its triggers:** 30 to 50 bytes for each collision on four cores. More cores try more depths at once, at about 8 bytes more for each.
-- **Its rings,** if it moves samples: for each sample of depth, 4 bytes in each channel and 8 in each link. That's 17 GB for the example at a depth of a million.
+- **Its rings,** if it moves samples: for each sample of depth, 4 bytes in each channel and 8 in each link. That's 17 GB for the example at a depth of a million. A suppressed channel takes 6 bytes in place of 4.
 
 Nothing checks that the machine has that much. A system that promises more than it has, as Linux does, may kill the run, and a sweep prints nothing until all its depths are done.
 
@@ -68,35 +68,74 @@ Collisions come at random, on average `--spacing` ticks apart. The default of 40
 
 The exit code is 2 for bad input, 3 if output was lost, and 102 if the system refuses the memory. [NOTES.md](NOTES.md) has the finer rules, and what isn't simulated.
 
+## Zero suppression, and finding a noisy channel
+Real front ends send only their hits. `--occupancy FILE` works with all three commands, and gives the percentage of each channel's samples that are hits, from 0 to 100 with up to four decimals:
+
+    tracker          1.5
+    tracker/8-9      4
+    tracker/3/16-17  100   # noisy
+
+Channels are `part`, `part/links` or `part/links/channels`, with numbers or ranges, and a later line overrides an earlier one. A part that any line names is suppressed, and the file has to cover all its channels. Other parts send every sample.
+
+A hit takes its part's bits, plus an address that can number its link's channels: 7 bits for 128. An empty sample takes none, and `events` prints it as `-`. Each link of a suppressed part has its own queue, so a sweep gives a row to each that lacked room. Here one of 1,024 channels is always on, and costs a quarter of the collisions:
+
+    $ echo 'pixels 8 128 8 2 3 12' > tmp/pixels.txt
+    $ printf 'pixels 0.1\npixels/3/17 100\n' > tmp/hits.txt
+    $ tmp/readout sweep 256 --timing-only --detector tmp/pixels.txt --occupancy tmp/hits.txt
+    1,024 channels on 8 links, 20,000 collisions
+
+    depth  missed  fraction  channels responsible  overwritten  no room  sole cause  noisiest                 hits
+      256   4,840  24.2000%  pixels/3/0-127                  0    4,840       4,840  pixels/3/17  77,440 of 90,020
+
+All of link 3's channels lacked room, since they wait in one queue. `noisiest` is the one with the most hits in the windows that the link lacked room for, and `hits` is its count out of the link's. Mask it with an occupancy of 0, and nothing is missed:
+
+    $ echo 'pixels/3/17 0  # masked' >> tmp/hits.txt
+    $ tmp/readout sweep 256 --timing-only --detector tmp/pixels.txt --occupancy tmp/hits.txt
+    1,024 channels on 8 links, 20,000 collisions
+
+    depth  missed  fraction  channels responsible  overwritten  no room  sole cause  noisiest  hits
+      256       0   0.0000%  none
+
+`--seed` chooses the hits, so with `--occupancy` it's allowed beside `--triggers`. Changing one channel's occupancy leaves the collisions and every other channel's hits as they were. `samples sent` leaves out empty samples, and `samples in events` includes them.
+
+**Headers and correlated hits aren't simulated.** A link sends nothing but hits and their addresses. Each sample is a hit independently of its neighbors, of the ticks around it and of any collision, so there are no clusters, pulses or bursts of noise.
+
+With every part of the example suppressed, a sweep takes about seven seconds for each depth on four cores. `--timing-only` takes two or three, since it still has to find the hits in every window.
+
 ## How sure it is
-These hold for every detector, depth and list of triggers that the program takes. They're about runs that finish, and don't rule out a panic or a lack of memory.
+These hold for every detector, occupancy, depth and list of triggers that the program takes. They're about runs that finish, and don't rule out a panic or a lack of memory.
+
+**Proved, for the hits** (src/hits.stet):
+- For one seed, channel and tick, raising the channel's occupancy never removes a hit, and the other channels' occupancies make no difference. 0% has no hits, and 100% has nothing else.
 
 **Proved, for the decisions** (src/gate.stet and src/windows.stet):
 - A trigger is pinned in every part of the detector, or it changes nothing.
-- A trigger is accepted exactly when no ring has overwritten its window and, by the links' rates and queues, every new sample would leave before its ring came round to it.
-- Every refusal names a buffer that had overwritten a sample of the window, or that couldn't have sent one in time. It names each part that's at fault once.
+- A trigger is accepted exactly when no ring has overwritten its window and, by the links' rates and queues, every new sample would leave before its ring came round to it. That includes empty samples, on every link of a suppressed part.
+- Every refusal names a buffer that had overwritten a sample of the window, or that couldn't have sent one in time. It covers each link that's at fault once, in the detector's order, and gives its lowest channel at fault. Where a suppressed link lacks room, the sample is that channel's earliest that would be late.
 - A trigger asks the links for just those samples of its window that no accepted trigger has asked for.
 - Triggers reach the gate in the order of their decisions, and after their windows are stored.
 
 **Proved, for the samples** (src/lane.stet and src/builder.stet):
-- Each accepted trigger gets one event, in the same order. It holds exactly what every channel measured in its window, even when it overlaps others.
+- Each accepted trigger gets one event, in the same order. It holds exactly what every channel measured in its window, even when it overlaps others. Of a suppressed channel, it holds exactly the hits.
 - Each link, which keeps its own time, is busy for exactly as long as the gate reckoned. So a pinned sample is still in its ring in the tick when it has been sent.
-- No sample is sent twice.
+- No sample is sent twice, and a suppressed link spends its time on hits alone.
 
 **Proved, for the results** (src/report.stet, src/tally.stet and src/sweep.stet):
 - A line of a trace says `accepted` exactly when the trigger can be. Otherwise its cause, buffer and sample are those of a real fault.
 - Each result of a sweep is counted from the same triggers, and its collisions kept and missed add up to those offered.
-- Counting a refusal adds to the blame of just the parts that it names, under the right cause and for the right channels.
+- Counting a refusal adds to the blame of just the parts and links that it names, under the right cause and for the right channels.
 
 **Also checked on every run that moves samples,** which stops with a panic if one fails. These are proved not to fail, and the proofs don't rely on them:
-- Every event is compared, sample by sample, with what each channel measured in its window.
+- Every event is compared, sample by sample, with what each channel measured in its window, and with which of those are hits.
 - No link reads a sample that has been overwritten, and no sample arrives twice.
 
 **Only tested:**
-- That each command simulates the depth and the detector that you asked for, and that a sweep's `missed` is the number of triggers refused there. The proofs above hold for whichever depth and detector the simulation is given.
+- That each command simulates the depth, the detector, the occupancies and the seed that you asked for, and that a sweep's `missed` is the number of triggers refused there. The proofs above hold for whichever of those the simulation is given.
 - Turning events and counts into the text of `events` and `sweep`, and writing any command's lines out. All three commands are compared with a plain detector that's played tick by tick and bit by bit (src/model.tests).
 - The counts of samples in events and samples sent, that a sweep's blame is the total over all its refusals, and that it checks as many events as it kept. These are compared with that model too.
-- That a trace names the first part at fault, when there are several.
+- That a trace names the first part and link at fault, when there are several.
+- `noisiest`, `hits` and the order of a sweep's rows, and that a hit's size is its bits plus its address. These are also compared with the model.
+- That hits come at their occupancy and look independent. The proofs and the model take the hash that draws them as the definition of a hit.
 - Reading files and options, the order of triggers that tie, and how random triggers are spread. One case is compared with the textbook formula for dead time.
 - That the test pattern differs between ticks and links. The proofs take it as the definition of what a channel measured.
 - The examples on this page, which test/readme.sh runs. The times and sizes that it quotes were measured by hand.

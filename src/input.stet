@@ -1,5 +1,5 @@
-// What the detector file and the trigger file have in common. Each line is a row of words, and a #
-// starts a comment.
+// What the detector, trigger and occupancy files have in common. Each line is a row of words, and
+// a # starts a comment.
 
 pub data Invalid { line_number: Int?, reason: Text }
 

@@ -9,9 +9,14 @@ ln -s "$PROGRAM" tmp/readout
 
 # Splits the examples into N.command and N.expected, and gathers the other commands.
 awk '
-  /^    \$ / { print substr($0, 7) > (++count ".command"); in_example = 1; blanks = ""; next }
+  /^    \$ / {
+    name = sprintf("%03d", ++count)
+    print substr($0, 7) > (name ".command")
+    printf "" > (name ".expected")
+    in_example = 1; blanks = ""; next
+  }
   in_example && /^$/ { blanks = blanks "\n"; next }
-  in_example && /^    / { print blanks substr($0, 5) > (count ".expected"); blanks = ""; next }
+  in_example && /^    / { print blanks substr($0, 5) > (name ".expected"); blanks = ""; next }
   { in_example = 0 }
   /^    .*tmp\// && !/^    stet / { print substr($0, 5) > "others" }
 ' "$project/README.md"
