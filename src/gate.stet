@@ -10,7 +10,6 @@
 // known at once whether each will be gone before its ring comes round to it.
 //
 // In a suppressed part, an empty sample takes no bits, but it waits its turn like any other.
-import hint
 import ./detector { Part, Rate, Ticks, max_ticks }
 import ./hits { Hits }
 import ./triggers { Tick, Trigger }
@@ -200,7 +199,6 @@ fn Gate.find_link_fault(self, index: Size, link: Size, order: Order) -> Fault? {
     fault.part == index and fault.link == link and @is_true(fault, order)
   }
 
-  hint.no_inline()  // It would slow down the loop over the other parts.
   part = @parts[index]
   hits = part.hits[link]
   hit_bits = part.sample_bits()
@@ -312,7 +310,6 @@ fn pin_hits(part: Part, fragment: Span, ticks: Int, depth: Depth, edit backlogs:
         + part.bits_in_rows(link, fragment.start, fragment.end)
   }
 
-  hint.no_inline()  // It would slow down the loop over the other parts.
   for link, edit bits in backlogs {
     added = part.count_sent(link, fragment.start, fragment.end) * part.sample_bits()
     bits = backlog_after(bits, part.rate, ticks, depth) + added
