@@ -12,6 +12,8 @@ None.
 6. Every collision is counted once, as kept or missed, and every depth is tried on the same collisions.
 7. Whether a sample is a hit depends only on the seed, its channel, its tick and that channel's occupancy. All depths, commands and overlapping events agree on it, and raising an occupancy never removes a hit.
 8. A trigger is accepted exactly when every link can deliver it, and its event then holds exactly its window's hits, each sent once.
+9. With `--misses N`, no depth is reported with fewer than N misses, unless the triggers ran out.
+10. Stopping never changes a verdict or an event that came before it.
 
 ## Other rules
 - In each tick, the channels record, then triggers are decided, and then the links send. So a sample of tick t has to be gone by the end of tick t + depth - 1.
@@ -29,6 +31,10 @@ None.
 - A sweep's percentages have four decimal places, and more in a run of over a million collisions, so that a single miss always shows.
 - A decision that comes before the last sample of any part's window is bad input, and not a refusal.
 - Triggers are handled in the order of their decisions, and ties in the order of the file, or of the collisions if they're random. A file may repeat a collision, which then makes two events.
+- `--misses N` takes 1 to 10^9, and counts misses of either cause. A run stops with the trigger that gives it enough, even if others are decided in the same tick, and the events that it has accepted are still delivered whole. It prints just what a run of the triggers that it handled would.
+- A sweep stops when its last depth has enough, since all its depths are tried on the same collisions (rule 6). So the others can show more than N misses, and a depth that never gets N takes them all to the last trigger.
+- A run that stops has handled the first triggers of the whole run, in the order of their decisions. With jitter, those needn't be its first collisions, so giving their number as `--collisions` can make a slightly different run.
+- A trigger file is checked to its end, even if the run stops before that.
 - A detector, trigger or occupancy file is UTF-8. Its lines end in LF, CR LF or a bare CR, and a # starts a comment that ends with its line.
 - An occupancy file's numbers are plain digits, with no sign, and a decimal point needs a digit on each side. A range can't run backward. A file with no lines is bad input, and so is one that leaves out a channel of a part that it names.
 - `--seed` is allowed beside `--triggers` only with `--occupancy`.
