@@ -9,7 +9,7 @@ import ./input
 import ./occupancy
 import ./report
 import ./sweep
-import ./triggers { Trigger }
+import ./triggers { Supply, Trigger }
 
 // Simulates a detector's sample rings, and finds the collisions that full buffers make it miss.
 data Options {
@@ -90,15 +90,15 @@ fn read_detector(options: Options) -> List<Part> {
   parse_file(file, text => occupancy.parse(text, parts, options.chosen_seed()))
 }
 
-fn read_triggers(options: Options, min_delay: Ticks) -> List<Trigger> {
-  claim if succeeds { triggers.are_in_turn(result, min_delay) }
+fn read_triggers(options: Options, min_delay: Ticks) -> Supply {
+  claim if succeeds { result.is_in_turn(min_delay) }
 
   if options.triggers is some(file) {
     if options.describes_beam() {
       fail BadInput { message: "--triggers can't be used with the options for random triggers" }
     }
 
-    return parse_file(file, text => triggers.parse(text, min_delay))
+    return Supply.listed(parse_file(file, text => triggers.parse(text, min_delay)))
   }
 
   beam = options.beam()
@@ -108,7 +108,7 @@ fn read_triggers(options: Options, min_delay: Ticks) -> List<Trigger> {
     }
   }
 
-  triggers.generate(beam)
+  Supply.random(beam)
 }
 
 fn print_sweep(parts: [Part], depths: [Depth], offered: [Trigger], timing_only: Bool) {
@@ -135,7 +135,7 @@ fn print_events(parts: [Part], depth: Depth, offered: [Trigger]) {
 
 fn run(options: Options) {
   parts = read_detector(options)
-  offered = read_triggers(options, detector.min_delay(parts))
+  offered = read_triggers(options, detector.min_delay(parts)).into_all()
   match options.command {
     :sweep(depths, how) => print_sweep(parts, depths, offered, how.timing_only)
     :trace(depth) => print_trace(parts, depth, offered)

@@ -39,6 +39,7 @@ fn check_trials(world: model.World) {
 test "a ring that holds one event misses what dead-time theory predicts" {
   part = Part { name: "a", links: 1, channels: 100, bits: 1, rate: 1, before: 0, after: 0 }
   beam = Beam { collisions: 50_000, spacing: 396.0, latency: 10, jitter: 0, seed: 1 }
-  missed = run([part], [110], triggers.generate(beam), timing_only: true)[0].tally.missed
+  offered = triggers.Supply.random(beam).into_all()
+  missed = run([part], [110], offered, timing_only: true)[0].tally.missed
   expect (missed - 10_000).abs() < 400  // This is over four standard deviations.
 }

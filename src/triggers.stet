@@ -23,25 +23,82 @@ pub data Beam {
   seed: Int,
 }
 
-// Returns triggers in the order of their decisions, which jitter can make different from the order
-// of their collisions. Each tick has the same chance of holding a collision.
-pub fn generate(beam: Beam) -> List<Trigger> {
-  claim result.size == beam.collisions and are_in_turn(result, beam.latency)
+// A beam's random numbers, and the last collision that has been drawn from them.
+type Draws { beam: Beam, gaps: random.Rng, delays: random.Rng, collision: Int }
 
+// Adds the next triggers in the order of their collisions. Each tick has the same chance of holding
+// one.
+fn Draws.add_to(edit self, edit triggers: List<Trigger>, count: Size) {
+  ln_quiet_chance = (1.0 - 1.0 / @beam.spacing).ln()
+  triggers.reserve(count)
+  for _ in 0..count {
+    quiet_ticks = ((1.0 - @gaps.float()).ln() / ln_quiet_chance).floor()
+    @collision += 1 + (quiet_ticks.to_int() else panic("a gap is at most 37 spacings"))
+    delay = @beam.latency + @delays.between(0, @beam.jitter)
+    triggers.push(Trigger { collision: @collision, decision: @collision + delay })
+  }
+}
+
+// A run's triggers in the order of their decisions, which jitter can make different from the order
+// of their collisions. Random ones aren't drawn until they're needed.
+pub type Supply {
+  pub readonly size: Size,  // including those that haven't been drawn
+  known: List<Trigger>,
+  settled: Size,  // how many are sure of their places, whatever is drawn next
+  draws: Draws?,
+}
+
+pub fn Supply.listed(take triggers: List<Trigger>) -> Supply {
+  Supply { size: triggers.size, settled: triggers.size, known: triggers, draws: none }
+}
+
+pub fn Supply.random(beam: Beam) -> Supply {
   // With two streams, a change of jitter leaves the collisions where they were.
-  var gaps = random.stream(beam.seed, 0), delays = random.stream(beam.seed, 1)
-  ln_quiet_chance = (1.0 - 1.0 / beam.spacing).ln()
-  var triggers = List<Trigger>(), collision = 0
-  triggers.reserve(beam.collisions)
-  for _ in 0..beam.collisions {
-    quiet_ticks = ((1.0 - gaps.float()).ln() / ln_quiet_chance).floor()
-    collision += 1 + (quiet_ticks.to_int() else panic("a gap is at most 37 spacings"))
-    delay = beam.latency + delays.between(0, beam.jitter)
-    triggers.push(Trigger { collision, decision: collision + delay })
+  gaps = random.stream(beam.seed, 0)
+  delays = random.stream(beam.seed, 1)
+  draws = Draws { beam, gaps, delays, collision: 0 }
+  Supply { size: beam.collisions, known: [], settled: 0, draws }
+}
+
+pub fn Supply.ready(self) -> [Trigger] { @known[..@settled] }
+
+// Makes at least this many triggers ready.
+pub fn Supply.prepare(edit self, count: Size) {
+  require count <= @size
+
+  while @settled < count {
+    edit draws = @draws else panic("listed triggers are all settled")
+
+    // A long jitter leaves many unsettled. Drawing as many again saves sorting them over and over.
+    wanted = max(count - @known.size, @known.size - @settled)
+    draws.add_to(edit @known, min(wanted, @size - @known.size))
+    @known[@settled..].sort_by_int(trigger => trigger.decision)
+
+    // A collision that's still to be drawn will be decided after this tick.
+    horizon = draws.collision + draws.beam.latency
+    @settled = if @known.size == @size {
+      @size
+    } else {
+      @known.partition_point(trigger => trigger.decision <= horizon)
+    }
+  }
+}
+
+pub fn Supply.into_first(take self, count: Size) -> List<Trigger> {
+  claim result.size == count
+  claim every delay: Int {
+    if (old self).is_in_turn(delay) { are_in_turn(result, delay) }
   }
 
-  triggers.sort_by_int(trigger => trigger.decision)
-  triggers
+  @prepare(count)
+  var first = take @known
+  first.truncate(count)
+  first
+}
+
+pub fn Supply.into_all(take self) -> List<Trigger> {
+  size = @size
+  @into_first(size)
 }
 
 // Returns the file's triggers in the order of their decisions. Those that are decided in the same
@@ -77,4 +134,9 @@ pub fn parse(text: Str, min_delay: Ticks) -> List<Trigger> {
 pub spec fn are_in_turn(offered: [Trigger], min_delay: Int) -> Bool {
   offered.sorted((a, b) => a.decision < b.decision)
     and every trigger in offered { trigger.decision >= trigger.collision + min_delay }
+}
+
+// The same for all of a supply's triggers, drawn or not.
+pub spec fn Supply.is_in_turn(self, min_delay: Int) -> Bool {
+  are_in_turn(@known, min_delay) and if @draws is some(draws) { draws.beam.latency >= min_delay }
 }

@@ -1,5 +1,7 @@
 const beam = Beam { collisions: 20_000, spacing: 4.0, latency: 100, jitter: 20, seed: 1 }
 
+fn generate(whole: Beam) -> List<Trigger> { Supply.random(whole).into_all() }
+
 fn collisions_of(triggers: [Trigger]) -> List<Tick> {
   triggers.map(each => each.collision).sorted()
 }
@@ -60,6 +62,32 @@ test "the seed chooses the delays too, and they don't follow the gaps" {
 
 test "any beam can be generated" (any_beam: Beam) {
   expect generate(Beam { ..any_beam, collisions: 20 }).size == 20
+}
+
+test "drawing a few triggers at a time gives the same ones in the same order" (
+  seed: Int,
+  steps: List<u8>,
+) {
+  for (spacing, jitter) in [(1.0, 0), (1.0, 1), (1.5, 9), (4.0, 200), (1.0, 100_000_000)] {
+    crowded = Beam { ..beam, collisions: 200, spacing, jitter, seed }
+    whole = generate(crowded)
+    var supply = Supply.random(crowded), count = 0
+    for step in steps {
+      count = min(count + Int(step % 16), 200)
+      supply.prepare(count)
+      expect supply.ready().size >= count and supply.ready() == whole[..supply.ready().size]
+    }
+
+    expect supply.into_first(count) == whole[..count]
+    expect supply.into_all() == whole
+  }
+}
+
+test "the first triggers of a long run are found without drawing the rest" {
+  var supply = Supply.random(Beam { ..beam, collisions: 1_000_000_000 })
+  supply.prepare(1000)
+  expect supply.known.size < 1100
+  expect supply.into_first(1000) == generate(beam)[..1000]
 }
 
 test "a file's triggers are put in the order of their decisions" {
