@@ -207,6 +207,19 @@ pub fn run(world: World) -> Run {
   Run { outcomes, samples_sent: model.samples_sent }
 }
 
+// Returns the world without the triggers that come once every depth has enough misses.
+pub fn World.until_enough(self, depths: [Int], enough: Int) -> World {
+  runs = depths.map(depth => run(World { ..self, depth }))
+  var handled = List<Trigger>()
+  for number, trigger in @triggers {
+    misses = runs.map(each => each.outcomes[..number].count(outcome => not outcome.is_accepted()))
+    if misses.all(count => count >= enough) { break }
+    handled.push(trigger)
+  }
+
+  World { ..self, triggers: handled }
+}
+
 // Returns a small, crowded world. Its triggers overlap, tie, repeat and come out of order, and now
 // and then there's a lull that's longer than the rings.
 pub fn random_world(seed: Int) -> World {

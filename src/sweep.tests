@@ -34,12 +34,36 @@ fn check_trials(world: model.World) {
   }
 }
 
+test "a sweep stops where the model's last depth has enough" (seed: Int, pick: u8) {
+  enough = 1 + Int(pick % 6)
+  for world in model.worlds(seed) {
+    depths: List<Depth> = [world.depth + 2, world.depth + 5, world.depth]
+    handled = world.until_enough(depths.map(depth => Int(depth)), enough).triggers
+    trials = run(world.parts, depths, handled, timing_only: false)
+    for round_size in [1, 3, 100] {
+      supply = Supply.listed(world.triggers)
+      expect run_until(world.parts, depths, supply, enough, timing_only: false, round_size)
+        == Stopped { handled, trials }
+    }
+  }
+}
+
+test "a random run stops with the same trigger as if it had all been drawn" (seed: Int) {
+  parts = [Part { name: "a", links: 1, channels: 2, bits: 8, rate: 8, before: 1, after: 1 }]
+  beam = Beam { collisions: 300, spacing: 6.0, latency: 1, jitter: 20, seed }
+  whole = Supply.listed(Supply.random(beam).into_all())
+  for enough in [1, 10, 300] {
+    expect run_until(parts, [20, 28], Supply.random(beam), enough, timing_only: true, round_size: 7)
+      == run_until(parts, [20, 28], whole, enough, timing_only: true)
+  }
+}
+
 // A ring with room for just one event is a counter with a fixed dead time. Here an accepted trigger
 // blocks the next 99 ticks, so textbooks give the loss as x / (1 + x), with x = 99 / spacing.
 test "a ring that holds one event misses what dead-time theory predicts" {
   part = Part { name: "a", links: 1, channels: 100, bits: 1, rate: 1, before: 0, after: 0 }
   beam = Beam { collisions: 50_000, spacing: 396.0, latency: 10, jitter: 0, seed: 1 }
-  offered = triggers.Supply.random(beam).into_all()
+  offered = Supply.random(beam).into_all()
   missed = run([part], [110], offered, timing_only: true)[0].tally.missed
   expect (missed - 10_000).abs() < 400  // This is over four standard deviations.
 }
