@@ -12,7 +12,7 @@
 // In a suppressed part, an empty sample takes no bits, but it waits its turn like any other.
 import ./detector { Part, Rate, Ticks, max_ticks }
 import ./hits { Hits }
-import ./triggers { Tick, Trigger }
+import ./triggers { Supply, Tick, Trigger }
 import ./windows { Accepted, Neighbors, Span }
 
 // The samples that each channel's ring holds.
@@ -447,6 +447,10 @@ spec fn Gate.bits_with(self, index: Int, queue: Int, order: Order) -> Int {
 // stored.
 pub spec fn can_be_offered(parts: [Part], offered: [Trigger]) -> Bool {
   every part in parts { triggers.are_in_turn(offered, part.after) }
+}
+
+pub spec fn can_be_supplied(parts: [Part], supply: Supply) -> Bool {
+  every part in parts { supply.is_in_turn(part.after) }
 }
 
 pub spec fn Gate.is_ready_for(self, offered: [Trigger]) -> Bool {

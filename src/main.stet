@@ -8,7 +8,7 @@ import ./gate { Depth }
 import ./input
 import ./occupancy
 import ./report
-import ./sweep
+import ./sweep { Misses }
 import ./triggers { Supply, Trigger }
 
 // Simulates a detector's sample rings, and finds the collisions that full buffers make it miss.
@@ -17,6 +17,7 @@ data Options {
   detector: cli.File?,  // the detector's parts (default: an example with 4,096 channels)
   occupancy: cli.File?,  // send only hits, and read each channel's percentage of them
   triggers: cli.File?,  // read the triggers, and don't draw them at random
+  misses: Misses?,  // stop once every depth has missed this many collisions
   collisions: triggers.Collisions?,  // how many collisions to draw (default: 20000)
   spacing: triggers.Spacing?,  // the mean ticks from one to the next (default: 400)
   latency: Ticks?,  // the shortest delay of a trigger (default: 100)
@@ -111,11 +112,33 @@ fn read_triggers(options: Options, min_delay: Ticks) -> Supply {
   Supply.random(beam)
 }
 
-fn print_sweep(parts: [Part], depths: [Depth], offered: [Trigger], timing_only: Bool) {
-  proved require gate.can_be_offered(parts, offered)
+fn print_sweep(
+  parts: [Part],
+  depths: [Depth],
+  take supply: Supply,
+  misses: Misses?,
+  timing_only: Bool,
+) {
+  proved require gate.can_be_supplied(parts, supply)
 
-  trials = sweep.run(parts, depths, offered, timing_only)
-  io.with_stdout(add => add(report.sweep_text(parts, trials, offered.size)))
+  text = if misses is some(enough) {
+    stopped = sweep.run_until(parts, depths, supply, enough, timing_only)
+    report.sweep_text(parts, stopped.trials, stopped.handled.size)
+  } else {
+    offered = supply.into_all()
+    report.sweep_text(parts, sweep.run(parts, depths, offered, timing_only), offered.size)
+  }
+
+  io.with_stdout(add => add(text))
+}
+
+// Returns the triggers that a run at one depth handles before it stops.
+fn handled_at(parts: [Part], depth: Depth, take supply: Supply, misses: Misses?) -> List<Trigger> {
+  proved require gate.can_be_supplied(parts, supply)
+  claim gate.can_be_offered(parts, result)
+
+  enough = misses else return supply.into_all()
+  sweep.run_until(parts, [depth], supply, enough, timing_only: true).handled
 }
 
 fn print_trace(parts: [Part], depth: Depth, offered: [Trigger]) {
@@ -135,11 +158,12 @@ fn print_events(parts: [Part], depth: Depth, offered: [Trigger]) {
 
 fn run(options: Options) {
   parts = read_detector(options)
-  offered = read_triggers(options, detector.min_delay(parts)).into_all()
+  supply = read_triggers(options, detector.min_delay(parts))
+  misses = options.misses
   match options.command {
-    :sweep(depths, how) => print_sweep(parts, depths, offered, how.timing_only)
-    :trace(depth) => print_trace(parts, depth, offered)
-    :events(depth) => print_events(parts, depth, offered)
+    :sweep(depths, how) => print_sweep(parts, depths, supply, misses, how.timing_only)
+    :trace(depth) => print_trace(parts, depth, handled_at(parts, depth, supply, misses))
+    :events(depth) => print_events(parts, depth, handled_at(parts, depth, supply, misses))
   }
 }
 

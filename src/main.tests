@@ -12,12 +12,16 @@ const files = [
   ("pixels", "pix 3 4 6 4 1 0\ncal 1 2 8 8 0 0\n"),
   ("five", "100 104\n102 106\n104 108\n120 130\n140 144\n"),
   ("noisy", "pix 0\npix/1/2 100\npix/2/0-1 100\n"),
+  ("cal", "cal 1 2 8 8 1 1\n"),
+  ("seven", "60 62\n10 12\n13 15\n14 16\n30 40\n38 40\n80 95\n"),
 ]
 
 // At a depth of 7, these triggers overlap, run out of room and come too late.
 const small_run = "--detector small --triggers six"
 
 const pixel_run = "--detector pixels --triggers five"
+
+const cal_run = "--detector cal --triggers seven"
 
 fn with_tool(scene: fn()) {
   scenarios.run(main, autostart: false, files: files.map(file => (file.0, file.1.bytes)), scene)
@@ -211,6 +215,7 @@ test "each number on the command line is checked at both ends of its range" with
       ("trace 7 --collisions 1 --spacing", 1, 10_000_000),
       ("trace 7 --collisions 1 --latency", 23, 100_000_000),
       ("trace 7 --collisions 1 --jitter", 0, 100_000_000),
+      ("trace 7 --collisions 1 --misses", 1, 1_000_000_000),
     ] {
       codes = [low - 1, low, high, high + 1].map(value => run_command("{start} {value}").exit_code)
       expect codes == [2, 0, 0, 2]
@@ -373,6 +378,118 @@ test "a channel's hits don't depend on the rest of the detector" with scenarios 
   })
 }
 
+test "a trace stops with its last miss, even if another is decided in the same tick"
+    with scenarios {
+  with_tool(() => {
+    expect run_command("trace 8 {cal_run} --misses 3") == printed("""
+      collision,decision,verdict,buffer,sample
+      10,12,accepted,,
+      13,15,no_room,cal/0/0,14
+      14,16,no_room,cal/0/1,15
+      30,40,overwritten,cal/0/0,29
+      """)
+  })
+}
+
+test "a sweep that stops counts just the triggers that it handled" with scenarios {
+  with_tool(() => {
+    expect run_command("sweep 8 {cal_run} --misses 2") == printed("""
+      2 channels on 1 link, 3 collisions
+
+      depth  missed  fraction  channels responsible  overwritten  no room  sole cause
+          8       2  66.6667%  cal/0/0-1                       0        2           2
+
+      depth  events checked  samples in events  samples sent
+          8               1                  6             6
+      """)
+  })
+}
+
+test "an event that's still being sent when the run stops is delivered whole" with scenarios {
+  with_tool(() => {
+    expect run_command("events 8 {cal_run} --misses 1") == printed("""
+      collision,channel,first_tick,samples
+      10,cal/0/0,9,82 218 162
+      10,cal/0/1,9,94 179 182
+      """)
+  })
+}
+
+test "a sweep goes on until its last depth has enough, in whichever order they come"
+    with scenarios {
+  with_tool(() => {
+    for depths in ["8 12", "12 8"] {
+      lines = run_command("sweep {depths} {cal_run} --timing-only --misses 1").stdout
+        .lines()
+        .map(line => line.words().list().join(" "))
+      expect lines[0] == "2 channels on 1 link, 4 collisions"
+      expect lines[3..].sorted()
+        == ["12 1 25.0000% cal/0/0-1 0 1 1", "8 3 75.0000% cal/0/0-1 1 2 3"]
+    }
+  })
+}
+
+test "if the triggers run out first, the output is as it is without --misses" with scenarios {
+  with_tool(() => {
+    expect run_command("sweep 8 12 {cal_run} --misses 5") == printed("""
+      2 channels on 1 link, 7 collisions
+
+      depth  missed  fraction  channels responsible  overwritten  no room  sole cause
+          8       4  57.1429%  cal/0/0-1                       2        2           4
+         12       2  28.5714%  cal/0/0-1                       1        1           2
+
+      depth  events checked  samples in events  samples sent
+          8               3                 18            18
+         12               5                 30            26
+      """)
+
+    // In the first, only one of the depths has enough.
+    for command in ["sweep 8 99 {cal_run}", "trace 12 {cal_run}", "events 12 {cal_run}"] {
+      expect run_command("{command} --misses 3") == run_command(command)
+    }
+
+    expect run_command("sweep 1 --timing-only --misses 20001")
+      == run_command("sweep 1 --timing-only")
+  })
+}
+
+test "a sweep that stops counts the hits of just the triggers that it handled" with scenarios {
+  with_tool(() => {
+    write_file("parts", "pix 2 4 6 8 1 1\n")
+    write_file("times", "10 12\n13 15\n14 16\n30 32\n33 35\n34 36\n")
+    write_file("levels", "pix 0\npix/1/2-3 100\n")
+    given = "--detector parts --triggers times --occupancy levels"
+    expect run_command("sweep 8 --timing-only {given} --misses 1") == printed("""
+      8 channels on 2 links, 2 collisions
+
+      depth  missed  fraction  channels responsible  overwritten  no room  sole cause  noisiest    hits
+          8       1  50.0000%  pix/1/2-3                       0        1           1  pix/1/2   3 of 6
+      """)
+  })
+}
+
+test "--misses leaves the random collisions and delays as they were" with scenarios {
+  with_tool(() => {
+    trace = "trace 30 --detector cal --collisions 200 --spacing 4 --latency 1 --jitter 30"
+    stopped = run_command("{trace} --misses 20").stdout
+    whole = run_command(trace).stdout
+    expect stopped.count("cal/") == 20 and stopped.size < whole.size and whole.starts_with(stopped)
+  })
+}
+
+test "bad input is still refused with --misses" with scenarios {
+  with_tool(() => {
+    for count in ["0", "-1", "1.5", "1e3", "many"] {
+      result = run_command("sweep 256 --misses {count}")
+      expect result.exit_code == 2 and result.stdout == "" and result.stderr.contains("--misses")
+    }
+
+    write_file("times", "30 40\n60 62\n80 soon\n")
+    expect run_command("trace 8 --detector cal --triggers times --misses 1")
+      == refused("times:3: decision must be a whole number from 0 to 1,000,000,000,000,000,000")
+  })
+}
+
 // Runs a command on a world's detector and triggers, and returns the lines that it prints.
 fn lines_of(command: Str, world: World) -> List<Text> {
   parts = world.parts.map(part => {
@@ -516,5 +633,21 @@ fn true_events(world: World) -> List<Text> {
 test "events prints the window of each trigger that the model accepts" (seed: Int) with scenarios {
   with_tool(() => {
     for world in model.worlds(seed) { expect lines_of("events", world) == true_events(world) }
+  })
+}
+
+test "each command stops where the model has enough misses" (seed: Int, pick: u8) with scenarios {
+  enough = 1 + Int(pick % 6)
+  with_tool(() => {
+    for world in model.worlds(seed) {
+      shorter = world.until_enough([world.depth], enough)
+      for command in ["trace", "events", "sweep"] {
+        stopped = lines_of("{command} --misses {enough}", world)
+        expect stopped == lines_of(command, shorter)
+
+        // Stopping changes no verdict or event that came before it.
+        if command != "sweep" { expect stopped == lines_of(command, world)[..stopped.size] }
+      }
+    }
   })
 }

@@ -69,6 +69,8 @@ pub fn run_until(
   timing_only: Bool,
   round_size: Size = triggers_per_round,
 ) -> Stopped {
+  proved require gate.can_be_supplied(parts, supply)
+
   var counters = depths.map(depth => Counter.new(parts, depth)), needed = 0
   while needed < supply.size and counters.any(counter => counter.tally.missed < enough) {
     reach = min(needed + round_size, supply.size)
