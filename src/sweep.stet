@@ -36,6 +36,9 @@ pub fn run(parts: [Part], depths: [Depth], offered: [Trigger], timing_only: Bool
 
 fn move_samples(parts: [Part], offered: [Trigger], edit trials: [Trial]) {
   proved require gate.can_be_offered(parts, offered)
+  claim every index, trial in trials {
+    trial.depth == (old trials)[index].depth and trial.tally == (old trials)[index].tally
+  }
 
   // The builder uses every core already, and this way only one depth's rings are in memory.
   for edit trial in trials {
@@ -46,15 +49,17 @@ fn move_samples(parts: [Part], offered: [Trigger], edit trials: [Trial]) {
 fn count_verdicts(parts: [Part], depth: Depth, offered: [Trigger]) -> Tally {
   proved require gate.can_be_offered(parts, offered)
   claim result.kept + result.missed == offered.size
+  claim replay(parts, depth, offered)?.tally == result
 
-  var decider = Gate.new(parts, depth), counts = Tally.new(parts)
+  var counter = Counter.new(parts, depth)
   for index, trigger in offered {
-    invariant decider.is_ready_for(offered[index..]) and counts.kept + counts.missed == index
+    invariant counter.decider.is_ready_for(offered[index..]) and counter.handled() == index
+    invariant identical(replay(parts, depth, offered[..index]), some(counter))
 
-    counts.add(parts, trigger.collision, decider.decide(trigger))
+    counter.add(parts, trigger)
   }
 
-  counts
+  take counter.tally
 }
 
 // The triggers that a sweep handled before it stopped, and what each depth made of them.
@@ -70,27 +75,71 @@ pub fn run_until(
   round_size: Size = triggers_per_round,
 ) -> Stopped {
   proved require gate.can_be_supplied(parts, supply)
+  spec count = result.handled.size
+
+  // It handles the first triggers, and every depth has just what it would make of those alone.
+  claim count <= old supply.size and (old supply).agrees_with(result.handled)
+  claim gate.can_be_offered(parts, result.handled) and result.trials.size == depths.size
+  claim every index, trial in result.trials {
+    trial.depth == depths[index]
+      and replay(parts, trial.depth, result.handled)?.tally == trial.tally
+      and trial.tally.kept + trial.tally.missed == count
+  }
+
+  // No depth has too few misses unless the triggers ran out, and one did before the last trigger.
+  claim count == old supply.size or every trial in result.trials { trial.tally.missed >= enough }
+  claim count == 0
+    or any depth in depths { is_short(parts, depth, result.handled[..count - 1], enough) }
 
   var counters = depths.map(depth => Counter.new(parts, depth)), needed = 0
   while needed < supply.size and counters.any(counter => counter.tally.missed < enough) {
+    invariant supply.size == old supply.size and gate.can_be_supplied(parts, supply)
+    invariant supply.ready().size >= (old supply).ready().size
+      and (old supply).agrees_with(supply.ready())
+    invariant 0 <= needed <= supply.ready().size and counters.size == depths.size
+    invariant every index, counter in counters {
+      counter.decider.depth == depths[index] and counter.is_within(parts, supply.ready()[..needed])
+    }
+
+    invariant needed == 0
+      or any depth in depths { is_short(parts, depth, supply.ready()[..needed - 1], enough) }
+
     reach = min(needed + round_size, supply.size)
     supply.prepare(reach)
 
     // A depth that has enough stays a round behind, so that it can't pass where the others stop.
     offered = supply.ready()[..reach]
     counters.parallel_each((_, edit counter) => counter.advance(parts, offered, needed, enough))
-    needed = counters.map(counter => counter.handled()).max() else panic("a depth was short")
+    needed = counters.map(counter => counter.handled()).max() else panic("there is a depth")
   }
 
   handled = supply.into_first(needed)
   counters.parallel_each((_, edit counter) => counter.advance(parts, handled, needed, enough))
+  prove handled[..needed] == handled
+  prove every counter in counters { counter.handled() == needed }
+  prove every counter in counters {
+    replay(parts, counter.decider.depth, handled)?.tally == counter.tally
+  }
+
+  var trials = into_trials(counters)
+  if not timing_only { move_samples(parts, handled, edit trials) }
+  Stopped { handled, trials }
+}
+
+// Frees the gates, so that the builder has their memory.
+fn into_trials(take counters: List<Counter>) -> List<Trial> {
+  claim result.size == (old counters).size
+  claim every index, trial in result {
+    trial.depth == (old counters)[index].decider.depth
+      and trial.tally == (old counters)[index].tally
+  }
+
   var trials = List<Trial>()
   for counter in take counters {
     trials.push(Trial { depth: counter.decider.depth, tally: take counter.tally, traffic: none })
   }
 
-  if not timing_only { move_samples(parts, handled, edit trials) }
-  Stopped { handled, trials }
+  trials
 }
 
 // One depth, partway through the triggers.
@@ -102,11 +151,64 @@ fn Counter.new(parts: [Part], depth: Depth) -> Counter {
 
 fn Counter.handled(self) -> Int { @tally.kept + @tally.missed }
 
+fn Counter.add(edit self, parts: [Part], trigger: Trigger) {
+  proved require @decider.is_in_turn(trigger)
+  claim identical((old self).after(parts, trigger), some(self))
+
+  @tally.add(parts, trigger.collision, @decider.decide(trigger))
+}
+
 // Goes on from where it left off, until it has handled the triggers needed and has enough misses.
 fn Counter.advance(edit self, parts: [Part], offered: [Trigger], needed: Int, enough: Misses) {
+  proved require gate.can_be_offered(parts, offered), @is_within(parts, offered)
+  proved require needed <= offered.size
+  claim @decider.depth == old @decider.depth
+  claim @is_within(parts, offered) and @tally.missed >= old @tally.missed
+  claim @handled() >= needed and (@tally.missed >= enough or @handled() == offered.size)
+
+  // It goes no further than it has to.
+  claim @handled() <= max(needed, (old self).handled())
+    or (old @tally.missed < enough
+      and is_short(parts, @decider.depth, offered[..@handled() - 1], enough))
+
   for index in @handled()..offered.size {
+    invariant @handled() == index and @is_within(parts, offered)
+    invariant @decider.depth == old @decider.depth and @tally.missed >= old @tally.missed
+    invariant index <= max(needed, (old self).handled())
+      or (old @tally.missed < enough
+        and is_short(parts, @decider.depth, offered[..index - 1], enough))
+
     if index >= needed and @tally.missed >= enough { return }
-    trigger = offered[index]
-    @tally.add(parts, trigger.collision, @decider.decide(trigger))
+    @add(parts, offered[index])
   }
+}
+
+// The rest of this file defines the terms of the claims above.
+
+// What a depth makes of some triggers if it takes them one by one, and never stops.
+spec fn replay(parts: [Part], depth: Depth, offered: [Trigger]) -> Counter? {
+  last = offered.last() else return first_counter(parts, depth)
+  (try replay(parts, depth, offered[..offered.size - 1])).after(parts, last)
+}
+
+spec fn is_short(parts: [Part], depth: Depth, offered: [Trigger], enough: Int) -> Bool {
+  replay(parts, depth, offered) is some(counter) and counter.tally.missed < enough
+}
+
+// Whether it has handled the first of these triggers, and can go on to the rest.
+spec fn Counter.is_within(self, parts: [Part], offered: [Trigger]) -> Bool {
+  count = @tally.kept + @tally.missed
+  0 <= count <= offered.size
+    and identical(replay(parts, @decider.depth, offered[..count]), some(self))
+    and @decider.clock <= (if count == 0 { 0 } else { offered[count - 1].decision })
+    and any part in parts { @decider.min_delay == part.after }
+}
+
+fn first_counter(parts: [Part], depth: Depth) -> Counter? { Counter.new(parts, depth) }
+
+fn Counter.after(self, parts: [Part], trigger: Trigger) -> Counter? {
+  if not @decider.is_in_turn(trigger) { return none }
+  var next = copy self
+  next.tally.add(parts, trigger.collision, next.decider.decide(trigger))
+  next
 }

@@ -24,20 +24,35 @@ pub data Beam {
 }
 
 // A beam's random numbers, and the last collision that has been drawn from them.
-type Draws { beam: Beam, gaps: random.Rng, delays: random.Rng, collision: Int }
+type Draws { beam: Beam, gaps: random.Rng, delays: random.Rng, collision: Tick }
 
 // Adds the next triggers in the order of their collisions. Each tick has the same chance of holding
 // one.
 fn Draws.add_to(edit self, edit triggers: List<Trigger>, count: Size) {
+  spec earlier = (old triggers).size
+  claim triggers.size == earlier + count and triggers[..earlier] == old triggers
+  claim @beam.latency == old @beam.latency and @collision >= old @collision
+  claim every trigger in triggers[earlier..] {
+    trigger.collision > old @collision and trigger.decision >= trigger.collision + @beam.latency
+  }
+
   ln_quiet_chance = (1.0 - 1.0 / @beam.spacing).ln()
   triggers.reserve(count)
   for _ in 0..count {
+    invariant @collision >= old @collision
+    invariant every trigger in triggers[earlier..] {
+      trigger.collision > old @collision and trigger.decision >= trigger.collision + @beam.latency
+    }
+
     quiet_ticks = ((1.0 - @gaps.float()).ln() / ln_quiet_chance).floor()
-    @collision += 1 + (quiet_ticks.to_int() else panic("a gap is at most 37 spacings"))
+    @collision += 1 + (quiet_ticks.to_int(0, max_tick) else panic("a gap is at most 37 spacings"))
     delay = @beam.latency + @delays.between(0, @beam.jitter)
     triggers.push(Trigger { collision: @collision, decision: @collision + delay })
   }
 }
+
+// A collision that's still to be drawn will be decided after this tick.
+fn Draws.horizon(self) -> Int { @collision + @beam.latency }
 
 // A run's triggers in the order of their decisions, which jitter can make different from the order
 // of their collisions. Random ones aren't drawn until they're needed.
@@ -47,12 +62,22 @@ pub type Supply {
   settled: Size,  // how many are sure of their places, whatever is drawn next
   draws: Draws?,
 }
+  claim @settled <= @known.size <= @size and are_in_order(@known)
+  // No trigger that's still to be drawn can come before one that's settled.
+  claim @settled == @size
+    or (@draws is some(draws)
+      and every trigger in @known[..@settled] { trigger.decision <= draws.horizon() })
 
 pub fn Supply.listed(take triggers: List<Trigger>) -> Supply {
+  proved require are_in_order(triggers)
+  claim result.size == (old triggers).size and result.ready() == old triggers
+
   Supply { size: triggers.size, settled: triggers.size, known: triggers, draws: none }
 }
 
 pub fn Supply.random(beam: Beam) -> Supply {
+  claim result.size == beam.collisions and result.is_in_turn(beam.latency)
+
   // With two streams, a change of jitter leaves the collisions where they were.
   gaps = random.stream(beam.seed, 0)
   delays = random.stream(beam.seed, 1)
@@ -65,6 +90,13 @@ pub fn Supply.ready(self) -> [Trigger] { @known[..@settled] }
 // Makes at least this many triggers ready.
 pub fn Supply.prepare(edit self, count: Size) {
   require count <= @size
+  claim @size == old @size and @ready().size >= count
+  claim every delay: Int {
+    if (old self).is_in_turn(delay) { @is_in_turn(delay) }
+  }
+
+  // A trigger that's ready keeps its place.
+  claim @settled >= old @settled and @ready()[..old @settled] == (old self).ready()
 
   while @settled < count {
     edit draws = @draws else panic("listed triggers are all settled")
@@ -74,8 +106,7 @@ pub fn Supply.prepare(edit self, count: Size) {
     draws.add_to(edit @known, min(wanted, @size - @known.size))
     @known[@settled..].sort_by_int(trigger => trigger.decision)
 
-    // A collision that's still to be drawn will be decided after this tick.
-    horizon = draws.collision + draws.beam.latency
+    horizon = draws.horizon()
     @settled = if @known.size == @size {
       @size
     } else {
@@ -85,7 +116,7 @@ pub fn Supply.prepare(edit self, count: Size) {
 }
 
 pub fn Supply.into_first(take self, count: Size) -> List<Trigger> {
-  claim result.size == count
+  claim result.size == count and (old self).agrees_with(result)
   claim every delay: Int {
     if (old self).is_in_turn(delay) { are_in_turn(result, delay) }
   }
@@ -132,11 +163,20 @@ pub fn parse(text: Str, min_delay: Ticks) -> List<Trigger> {
 
 // Whether the decisions come in order, and none is sooner than min_delay after its collision.
 pub spec fn are_in_turn(offered: [Trigger], min_delay: Int) -> Bool {
-  offered.sorted((a, b) => a.decision < b.decision)
+  are_in_order(offered)
     and every trigger in offered { trigger.decision >= trigger.collision + min_delay }
+}
+
+spec fn are_in_order(offered: [Trigger]) -> Bool {
+  offered.sorted((a, b) => a.decision < b.decision)
 }
 
 // The same for all of a supply's triggers, drawn or not.
 pub spec fn Supply.is_in_turn(self, min_delay: Int) -> Bool {
   are_in_turn(@known, min_delay) and if @draws is some(draws) { draws.beam.latency >= min_delay }
+}
+
+// Whether these are the supply's first triggers, as far as it has them ready.
+pub spec fn Supply.agrees_with(self, first: [Trigger]) -> Bool {
+  every index in 0..min(first.size, @settled) { first[index] == @known[index] }
 }
