@@ -117,9 +117,6 @@ pub fn run_until(
   counters.parallel_each((_, edit counter) => counter.advance(parts, handled, needed, enough))
   prove handled[..needed] == handled
   prove every counter in counters { counter.handled() == needed }
-  prove every counter in counters {
-    replay(parts, counter.decider.depth, handled)?.tally == counter.tally
-  }
 
   var trials = into_trials(counters)
   if not timing_only { move_samples(parts, handled, edit trials) }

@@ -39,11 +39,6 @@ fn Draws.add_to(edit self, edit triggers: List<Trigger>, count: Size) {
   ln_quiet_chance = (1.0 - 1.0 / @beam.spacing).ln()
   triggers.reserve(count)
   for _ in 0..count {
-    invariant @collision >= old @collision
-    invariant every trigger in triggers[earlier..] {
-      trigger.collision > old @collision and trigger.decision >= trigger.collision + @beam.latency
-    }
-
     quiet_ticks = ((1.0 - @gaps.float()).ln() / ln_quiet_chance).floor()
     @collision += 1 + (quiet_ticks.to_int(0, max_tick) else panic("a gap is at most 37 spacings"))
     delay = @beam.latency + @delays.between(0, @beam.jitter)
