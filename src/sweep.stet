@@ -51,14 +51,9 @@ fn count_verdicts(parts: [Part], depth: Depth, offered: [Trigger]) -> Tally {
   claim result.kept + result.missed == offered.size
   claim replay(parts, depth, offered)?.tally == result
 
+  // Every trigger is needed, so the misses can't stop it.
   var counter = Counter.new(parts, depth)
-  for index, trigger in offered {
-    invariant counter.decider.is_ready_for(offered[index..]) and counter.handled() == index
-    invariant identical(replay(parts, depth, offered[..index]), some(counter))
-
-    counter.add(parts, trigger)
-  }
-
+  counter.advance(parts, offered, needed: offered.size, enough: 1)
   take counter.tally
 }
 
