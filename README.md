@@ -37,6 +37,34 @@ A run needs memory for:
 
 Nothing checks that the machine has that much. A system that promises more than it has, as Linux does, may kill the run, and a sweep prints nothing until all its depths are done.
 
+## Stopping once there are enough misses
+A fraction is only as good as the misses behind it. `--misses N` works with all three commands, and stops with the trigger that brings the misses to N. `--collisions`, which is still 20,000 by default, or the trigger file is then the upper limit:
+
+    $ tmp/readout sweep 256 384 --timing-only --collisions 1000000 --misses 100
+    4,096 channels on 43 links, 86,474 collisions
+
+    depth  missed  fraction  channels responsible   overwritten  no room  sole cause
+      256   5,819   6.7292%  endcap/0/0-127                   0    5,441       5,159
+                             muon/0-7/0-63                    0      479         378
+                             calorimeter/0-13/0-63            0      190           0
+                             tracker/0-19/0-127               0        1           0
+      384     100   0.1156%  endcap/0/0-127                   0      100         100
+
+The first line gives the collisions handled. Every depth is tried on the same ones, so a sweep goes on until all its depths have enough, and some get more. To stop each as soon as it can, sweep them one at a time.
+
+**The triggers ran out if any depth shows fewer than N under `missed`,** or if a trace has fewer than N refusals. The output is then what it would be without the option, and the exit code is still 0:
+
+    $ tmp/readout sweep 384 512 --timing-only --collisions 1000000 --misses 100
+    4,096 channels on 43 links, 1,000,000 collisions
+
+    depth  missed  fraction  channels responsible  overwritten  no room  sole cause
+      384   1,149   0.1149%  endcap/0/0-127                  0    1,149       1,149
+      512      34   0.0034%  endcap/0/0-127                  0       34          34
+
+`events` doesn't show misses, so to tell there, run `sweep --timing-only` with the same depth and options.
+
+Random collisions are drawn as they're needed, so a high limit costs no time or memory until it's used. A trigger file is always read whole. With `--misses`, a sweep works on all its depths at once, at about 8 bytes a collision for each. `trace` and `events` find where to stop before they print anything.
+
 ## Looking closer
 `trace` lists each trigger's verdict as CSV. A refusal names a buffer, and the tick of a sample that it had lost or would lose.
 
@@ -125,6 +153,10 @@ These hold for every detector, occupancy, depth and list of triggers that the pr
 - Each result of a sweep is counted from the same triggers, and its collisions kept and missed add up to those offered.
 - Counting a refusal adds to the blame of just the parts and links that it names, under the right cause and for the right channels.
 
+**Proved, for `--misses`** (src/sweep.stet and src/triggers.stet):
+- Every depth of a sweep has at least N misses, unless it has handled all the triggers. Before the last trigger handled, some depth had fewer.
+- Each depth's counts and blame are those that a sweep without the option gives for the triggers handled. Of a trigger file, those are the first in the order of their decisions.
+
 **Also checked on every run that moves samples,** which stops with a panic if one fails. These are proved not to fail, and the proofs don't rely on them:
 - Every event is compared, sample by sample, with what each channel measured in its window, and with which of those are hits.
 - No link reads a sample that has been overwritten, and no sample arrives twice.
@@ -136,6 +168,8 @@ These hold for every detector, occupancy, depth and list of triggers that the pr
 - That a trace names the first part and link at fault, when there are several.
 - `noisiest`, `hits` and the order of a sweep's rows, and that a hit's size is its bits plus its address. These are also compared with the model.
 - That hits come at their occupancy and look independent. The proofs and the model take the hash that draws them as the definition of a hit.
+- That `--misses` reaches the sweep as written, that `trace` and `events` stop where a sweep does, and that their output is the start of the whole run's. These are compared with the model too.
+- That the random triggers of a run that stops are the first of the whole run.
 - Reading files and options, the order of triggers that tie, and how random triggers are spread. One case is compared with the textbook formula for dead time.
 - That the test pattern differs between ticks and links. The proofs take it as the definition of what a channel measured.
 - The examples on this page, which test/readme.sh runs. The times and sizes that it quotes were measured by hand.
