@@ -133,38 +133,41 @@ With every part of the example suppressed, a sweep takes about seven seconds for
 ## How sure it is
 These hold for every detector, occupancy, depth and list of triggers that the program takes. They're about runs that finish, and don't rule out a panic or a lack of memory.
 
+The *gate* is the code that accepts or refuses a trigger, from what the links already have queued. Each command has to put every trigger to it once, and keep the queues from one trigger to the next. That's proved for a sweep's misses and blame, but only tested for `trace`, `events` and the samples that a sweep moves.
+
 **Proved, for the hits** (src/hits.stet):
 - For one seed, channel and tick, raising the channel's occupancy never removes a hit, and the other channels' occupancies make no difference. 0% has no hits, and 100% has nothing else.
 
 **Proved, for the decisions** (src/gate.stet and src/windows.stet):
 - A trigger is pinned in every part of the detector, or it changes nothing.
 - A trigger is accepted exactly when no ring has overwritten its window and, by the links' rates and queues, every new sample would leave before its ring came round to it. That includes empty samples, on every link of a suppressed part.
-- Every refusal names a buffer that had overwritten a sample of the window, or that couldn't have sent one in time. It covers each link that's at fault once, in the detector's order, and gives its lowest channel at fault. Where a suppressed link lacks room, the sample is that channel's earliest that would be late.
+- Every refusal names a buffer that had overwritten a sample of the window, or that couldn't have sent one in time. It lists each link at fault once, in the detector's order, with that link's lowest channel at fault. Where a suppressed link lacks room, the sample is that channel's earliest that would be late.
 - A trigger asks the links for just those samples of its window that no accepted trigger has asked for.
 - Triggers reach the gate in the order of their decisions, and after their windows are stored.
 
 **Proved, for the samples** (src/lane.stet and src/builder.stet):
 - Each accepted trigger gets one event, in the same order. It holds exactly what every channel measured in its window, even when it overlaps others. Of a suppressed channel, it holds exactly the hits.
-- Each link, which keeps its own time, is busy for exactly as long as the gate reckoned. So a pinned sample is still in its ring in the tick when it has been sent.
+- Each link takes exactly as long to send as the gate allowed for. So a pinned sample is never overwritten before it has been sent.
 - No sample is sent twice, and a suppressed link spends its time on hits alone.
 
 **Proved, for the results** (src/report.stet, src/tally.stet and src/sweep.stet):
-- A line of a trace says `accepted` exactly when the trigger can be. Otherwise its cause, buffer and sample are those of a real fault.
-- Each result of a sweep is counted from the same triggers, and its collisions kept and missed add up to those offered.
+- A line of a trace says `accepted` exactly when the gate accepts its trigger. Otherwise it gives the cause, buffer and sample of one real fault.
+- Every depth of a sweep is tried on the same triggers, and counts each of them once, as kept or missed.
 - Counting a refusal adds to the blame of just the parts and links that it names, under the right cause and for the right channels.
 
-**Proved, for `--misses`** (src/sweep.stet and src/triggers.stet):
-- Every depth of a sweep has at least N misses, unless it has handled all the triggers. Before the last trigger handled, some depth had fewer.
-- Each depth's counts and blame are those that a sweep without the option gives for the triggers handled. Of a trigger file, those are the first in the order of their decisions.
+**Proved, for a sweep with `--misses`** (src/sweep.stet and src/triggers.stet):
+- Every depth has at least N misses, unless the triggers ran out. The sweep stops as soon as they all have N.
+- Each depth's misses and blame are what a sweep without the option would give for just the triggers handled.
+- From a trigger file, it handles the first triggers in the order of their decisions.
 
 **Also checked on every run that moves samples,** which stops with a panic if one fails. These are proved not to fail, and the proofs don't rely on them:
 - Every event is compared, sample by sample, with what each channel measured in its window, and with which of those are hits.
 - No link reads a sample that has been overwritten, and no sample arrives twice.
 
 **Only tested:**
-- That each command simulates the depth, the detector, the occupancies and the seed that you asked for, and that a sweep's `missed` is the number of triggers refused there. The proofs above hold for whichever of those the simulation is given.
+- That each command simulates the depth, the detector, the occupancies and the seed that you asked for. The proofs hold for whichever ones the simulation is given.
 - Turning events and counts into the text of `events` and `sweep`, and writing any command's lines out. All three commands are compared with a plain detector that's played tick by tick and bit by bit (src/model.tests).
-- The counts of samples in events and samples sent, that a sweep's blame is the total over all its refusals, and that it checks as many events as it kept. These are compared with that model too.
+- A sweep's second table, with or without `--misses`: the events checked, the samples in events and the samples sent. These are compared with that model too.
 - That a trace names the first part and link at fault, when there are several.
 - `noisiest`, `hits` and the order of a sweep's rows, and that a hit's size is its bits plus its address. These are also compared with the model.
 - That hits come at their occupancy and look independent. The proofs and the model take the hash that draws them as the definition of a hit.
