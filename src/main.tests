@@ -490,6 +490,58 @@ test "bad input is still refused with --misses" with scenarios {
   })
 }
 
+fn too_short(depth: Int) -> Text {
+  "readout: warning: the run is too short for depth {depth}, so its fraction may be too low\n"
+}
+
+test "a sweep that ends before its rings have filled gives a warning" with scenarios {
+  with_tool(() => {
+    whole = printed("""
+      4,096 channels on 43 links, 20,000 collisions
+
+       depth  missed  fraction  channels responsible  overwritten  no room  sole cause
+      262144       0   0.0000%  none
+      """)
+    expect run_command("sweep 262144 --timing-only --spacing 80")
+      == CommandResult { ..whole, stderr: too_short(262144) }
+
+    stopped = printed("""
+      4,096 channels on 43 links, 1,195 collisions
+
+      depth  missed  fraction  channels responsible  overwritten  no room  sole cause
+      32768     100   8.3682%  endcap/0/0-127                  0      100         100
+      """)
+    expect run_command("sweep 32768 --timing-only --spacing 50 --collisions 1000000 --misses 100")
+      == CommandResult { ..stopped, stderr: too_short(32768) }
+
+    jittery = "sweep 100000 --timing-only --jitter 200000 --collisions 1000000 --misses 100"
+    expect run_command(jittery).stderr == too_short(100000)
+  })
+}
+
+test "a run is long enough from tick 100 * (depth + jitter)" with scenarios {
+  with_tool(() => {
+    write_file("parts", "cal 1 2 8 8 0 0\n")
+
+    // The last trigger is decided in the tick after the number of collisions.
+    command = "sweep 3 4 --detector parts --spacing 1 --latency 1 --jitter 0 --collisions"
+    tables = printed("""
+      2 channels on 1 link, 398 collisions
+
+      depth  missed  fraction  channels responsible  overwritten  no room  sole cause
+          3     199  50.0000%  cal/0/1                         0      199         199
+          4     198  49.7487%  cal/0/1                         0      198         198
+
+      depth  events checked  samples in events  samples sent
+          3             199                398           398
+          4             200                400           400
+      """)
+    expect run_command("{command} 398") == CommandResult { ..tables, stderr: too_short(4) }
+    expect run_command("{command} 399").stderr == ""
+    expect run_command("{command} 298").stderr == too_short(3) + too_short(4)
+  })
+}
+
 // Runs a command on a world's detector and triggers, and returns the lines that it prints.
 fn lines_of(command: Str, world: World) -> List<Text> {
   parts = world.parts.map(part => {
