@@ -1,4 +1,5 @@
 // These tests run the real main on a simulated machine.
+import random
 import server/scenarios { CommandResult, run_command, start_command, write_file }
 import ./model { Outcome, World }
 import ./signal { Source }
@@ -539,6 +540,45 @@ test "a run is long enough from tick 100 * (depth + jitter)" with scenarios {
     expect run_command("{command} 398") == CommandResult { ..tables, stderr: too_short(4) }
     expect run_command("{command} 399").stderr == ""
     expect run_command("{command} 298").stderr == too_short(3) + too_short(4)
+  })
+}
+
+// The tick in which a trace's last trigger was decided.
+fn last_decision(trace: Str) -> Int {
+  trace.lines().last()?.split(',').get(1)?.to_int() else panic("a trace has a trigger")
+}
+
+test "a sweep warns of just the depths that its random triggers end too soon for" (seed: Int)
+    with scenarios {
+  var rng = random.new(seed)
+  depths = List.filled_by(rng.between(1, 4), _ => rng.between(3, 9))
+  jitter = rng.below(4)
+  stop = if rng.chance(0.5) { " --misses {rng.between(1, 12)}" } else { "" }
+  beam = "--collisions {rng.between(1, 150)} --spacing 10 --latency 1 --jitter {jitter}"
+  given = "--detector cal {beam} --seed {seed}{stop}"
+  command = "sweep {depths.map(depth => "{depth}").join(" ")} {given}"
+  with_tool(() => {
+    // A sweep ends where the longest of its depths' traces does.
+    traces = depths.map(depth => run_command("trace {depth} {given}"))
+    end = traces.map(trace => last_decision(trace.stdout)).max() else panic("there is a depth")
+    expected = depths.filter(depth => end < 100 * (depth + jitter)).map(too_short).join("")
+    for result in [run_command(command), run_command("{command} --timing-only")] {
+      expect result.exit_code == 0 and result.stderr == expected
+    }
+
+    expect traces.all(trace => trace.stderr == "")
+    expect run_command("events {depths[0]} {given}").stderr == ""
+  })
+}
+
+test "one tick decides whether a run is too short, whatever its jitter" (seed: Int, jitter: u8)
+    with scenarios {
+  given = "--detector cal --collisions 20 --spacing 2 --jitter {jitter} --seed {seed}"
+  with_tool(() => {
+    end = last_decision(run_command("trace 9 {given} --latency 1").stdout)
+    latency = 1 + 100 * (9 + Int(jitter)) - end
+    expect run_command("sweep 9 {given} --latency {latency}").stderr == ""
+    expect run_command("sweep 9 {given} --latency {latency - 1}").stderr == too_short(9)
   })
 }
 
