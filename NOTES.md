@@ -14,6 +14,7 @@ None.
 8. A trigger is accepted exactly when every link can deliver it, and its event then holds exactly its window's hits, each sent once.
 9. With `--misses N`, no depth is reported with fewer than N misses, unless the triggers ran out.
 10. Stopping never changes a verdict or an event that came before it.
+11. A depth gets each warning exactly when its rule in README.md says so, with or without `--timing-only`. A warning never changes standard output or the exit code.
 
 ## Other rules
 - In each tick, the channels record, then triggers are decided, and then the links send. So a sample of tick t has to be gone by the end of tick t + depth - 1.
@@ -33,7 +34,8 @@ None.
 - Triggers are handled in the order of their decisions, and ties in the order of the file, or of the collisions if they're random. A file may repeat a collision, which then makes two events.
 - `--misses N` takes 1 to 10^9, and counts misses of either cause. A run stops with the trigger that gives it enough, even if others are decided in the same tick, and the events that it has accepted are still delivered whole. It prints just what a run of the triggers that it handled would.
 - A sweep stops when its last depth has enough, since all its depths are tried on the same collisions (rule 6). So the others can show more than N misses, and a depth that never gets N takes them all to the last trigger.
-- A run that stops has handled the first triggers of the whole run, in the order of their decisions. With jitter, those needn't be its first collisions, so giving their number as `--collisions` can make a slightly different run.
+- A run that stops has handled the first triggers of the whole run, in the order of their decisions. With jitter, those needn't be its first collisions, so giving their number as `--collisions` can make a different run.
+- Warnings are in the order of the depths, and a depth that's given twice is warned of twice. They follow the whole output, so a run whose output is lost or cut off gives none.
 - A trigger file is checked to its end, even if the run stops before that.
 - A detector, trigger or occupancy file is UTF-8. Its lines end in LF, CR LF or a bare CR, and a # starts a comment that ends with its line.
 - An occupancy file's numbers are plain digits, with no sign, and a decimal point needs a digit on each side. A range can't run backward. A file with no lines is bad input, and so is one that leaves out a channel of a part that it names.

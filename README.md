@@ -37,6 +37,22 @@ A run needs memory for:
 
 Nothing checks that the machine has that much. A system that promises more than it has, as Linux does, may kill the run, and a sweep prints nothing until all its depths are done.
 
+## Runs that are too short
+Links start idle, so deep rings miss nothing until they've filled. And with a long jitter, the first triggers to be decided are mostly the quick ones. Both give a short run too low a fraction.
+
+**A sweep of random triggers is too short for a depth if the last trigger that it handles is decided before tick 100 × (depth + jitter).** After the tables, it writes a line to standard error for each such depth. The exit code is still 0:
+
+    $ tmp/readout sweep 262144 --timing-only --spacing 80
+    4,096 channels on 43 links, 20,000 collisions
+
+     depth  missed  fraction  channels responsible  overwritten  no room  sole cause
+    262144       0   0.0000%  none
+    readout: warning: the run is too short for depth 262144, so its fraction may be too low
+
+With ten million collisions, that depth misses 9.1%. To lengthen a run, raise `--collisions` well above 100 × (depth + jitter) / spacing. If `--misses` is what stops it, raise that or leave it out.
+
+**This is only a rule of thumb.** A link that's barely overloaded takes much longer to fill its rings, and can still look fine without a warning. So try a longer run, and see whether the fraction moves. Trigger files, `trace` and `events` never get this warning.
+
 ## Stopping once there are enough misses
 A fraction is only as good as the misses behind it. `--misses N` works with all three commands, and stops with the trigger that brings the misses to N. `--collisions`, which is still 20,000 by default, or the trigger file is then the upper limit:
 
@@ -51,6 +67,8 @@ A fraction is only as good as the misses behind it. `--misses N` works with all 
       384     100   0.1156%  endcap/0/0-127                   0      100         100
 
 The first line gives the collisions handled. Every depth is tried on the same ones, so a sweep goes on until all its depths have enough, and some get more. To stop each as soon as it can, sweep them one at a time.
+
+N misses alone are no guarantee, since they can all come while a run is still too short. With a million collisions, `sweep 32768 --spacing 50` gives 42.7%, but 8.4% and a warning if `--misses 100` stops it.
 
 **The triggers ran out if any depth shows fewer than N under `missed`,** or if a trace has fewer than N refusals. The output is then what it would be without the option, and the exit code is still 0:
 
@@ -172,6 +190,7 @@ The *gate* is the code that accepts or refuses a trigger, from what the links al
 - `noisiest`, `hits` and the order of a sweep's rows, and that a hit's size is its bits plus its address. These are also compared with the model.
 - That hits come at their occupancy and look independent. The proofs and the model take the hash that draws them as the definition of a hit.
 - That `--misses` reaches the sweep as written, that `trace` and `events` stop where a sweep does, and that their output is the start of the whole run's. These are compared with the model too.
+- Which depths get a warning.
 - That the random triggers of a run that stops are the first of the whole run.
 - Reading files and options, the order of triggers that tie, and how random triggers are spread. One case is compared with the textbook formula for dead time.
 - That the test pattern differs between ticks and links. The proofs take it as the definition of what a channel measured.

@@ -8,7 +8,7 @@ import ./gate { Depth }
 import ./input
 import ./occupancy
 import ./report
-import ./sweep { Misses }
+import ./sweep { Misses, Stopped }
 import ./triggers { Supply, Trigger }
 
 // Simulates a detector's sample rings, and finds the collisions that full buffers make it miss.
@@ -121,15 +121,21 @@ fn print_sweep(
 ) {
   proved require gate.can_be_supplied(parts, supply)
 
-  text = if misses is some(enough) {
-    stopped = sweep.run_until(parts, depths, supply, enough, timing_only)
-    report.sweep_text(parts, stopped.trials, stopped.handled.size)
+  random_jitter = supply.jitter()
+  stopped = if misses is some(enough) {
+    sweep.run_until(parts, depths, supply, enough, timing_only)
   } else {
-    offered = supply.into_all()
-    report.sweep_text(parts, sweep.run(parts, depths, offered, timing_only), offered.size)
+    handled = supply.into_all()
+    trials = sweep.run(parts, depths, handled, timing_only)
+    Stopped { handled, trials }
   }
 
-  io.with_stdout(add => add(text))
+  io.with_stdout(add => add(report.sweep_text(parts, stopped.trials, stopped.handled.size)))
+  if random_jitter is some(jitter) { warn(report.too_short_warnings(stopped, jitter)) }
+}
+
+fn warn(messages: [Text]) {
+  for message in messages { io.print_error("readout: warning: {message}") }
 }
 
 // Returns the triggers that a run at one depth handles before it stops.

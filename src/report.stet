@@ -1,10 +1,10 @@
 // The text that the commands print.
 import unicode
-import ./detector { Part }
+import ./detector { Part, Ticks }
 import ./event { Event }
 import ./feed
 import ./gate { Depth, Fault, Gate, Verdict }
-import ./sweep { Trial }
+import ./sweep { Stopped, Trial }
 import ./tally { Blame }
 import ./triggers { Trigger }
 
@@ -188,4 +188,11 @@ fn traffic_table(trials: [Trial]) -> Text {
   }
 
   "\n" + unicode.format_table(rows, [:right, :right, :right, :right])
+}
+
+pub fn too_short_warnings(stopped: Stopped, jitter: Ticks) -> List<Text> {
+  stopped.trials
+    .map(trial => trial.depth)
+    .filter(depth => stopped.is_too_short_for(depth, jitter))
+    .map(depth => "the run is too short for depth {depth}, so its fraction may be too low")
 }

@@ -1,7 +1,7 @@
 // Tries the same triggers at each buffer depth.
 import parallel
 import ./builder { Traffic }
-import ./detector { Part }
+import ./detector { Part, Ticks }
 import ./gate { Depth, Gate }
 import ./tally { Tally }
 import ./triggers { Supply, Trigger }
@@ -59,6 +59,13 @@ fn count_verdicts(parts: [Part], depth: Depth, offered: [Trigger]) -> Tally {
 
 // The triggers that a sweep handled before it stopped, and what each depth made of them.
 pub data Stopped { handled: List<Trigger>, trials: List<Trial> }
+
+// Whether a run of random triggers may have ended while it was still starting up, which is when it
+// misses too few: its links start idle, and its first decisions are mostly the quick ones.
+pub fn Stopped.is_too_short_for(self, depth: Depth, jitter: Ticks) -> Bool {
+  last = @handled.last() else panic("a run handles at least one trigger")
+  last.decision < 100 * (depth + jitter)
+}
 
 // Stops with the trigger that gives the last depth enough misses, or when the triggers run out.
 pub fn run_until(

@@ -80,6 +80,9 @@ pub fn Supply.random(beam: Beam) -> Supply {
   Supply { size: beam.collisions, known: [], settled: 0, draws }
 }
 
+// Returns none if the triggers are listed, and not random.
+pub fn Supply.jitter(self) -> Ticks? { @draws.map(draws => draws.beam.jitter) }
+
 pub fn Supply.ready(self) -> [Trigger] { @known[..@settled] }
 
 // Makes at least this many triggers ready.

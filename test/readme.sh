@@ -1,6 +1,6 @@
 #!/bin/sh
 # Runs README.md's examples on the built program, $PROGRAM. A command after a $ has to print just
-# what's shown below it, and any other has to succeed.
+# what's shown below it, warnings included, and any other has to succeed.
 set -eu
 
 project=$(dirname "$0")/..
@@ -22,7 +22,7 @@ awk '
 ' "$project/README.md"
 
 for example in *.command; do
-  sh "$example" > printed
+  sh "$example" > printed 2>&1
   diff "${example%.command}.expected" printed || { echo "in: $(cat "$example")"; exit 1; }
 done
 
