@@ -209,6 +209,37 @@ test "a bad command line is refused" with scenarios {
   })
 }
 
+test "an option can't be repeated, even with the same value, but a depth can" with scenarios {
+  with_tool(() => {
+    write_file("a.txt", "endcap 1\n")
+    write_file("b.txt", "tracker 1\n")
+    write_file("late", "100 200\n")
+    for (option, first, second) in [
+      ("--detector", "cal", "cal"),
+      ("--occupancy", "a.txt", "b.txt"),
+      ("--triggers", "late", "late"),
+      ("--misses", "1", "2"),
+      ("--collisions", "3", "3"),
+      ("--spacing", "400", "40"),
+      ("--latency", "100", "100"),
+      ("--jitter", "0", "1"),
+      ("--seed", "1", "1"),
+    ] {
+      for arguments in [
+        "sweep 8 {option} {first} {option} {second}",
+        "{option} {first} trace 8 {option} {second}",
+        "{option}={first} {option} {second} events 8",
+      ] {
+        result = run_command(arguments)
+        expect result.exit_code == 2 and result.stdout == ""
+        expect result.stderr.starts_with("readout: {option} was given twice")
+      }
+    }
+
+    expect run_command("sweep 12 12 --timing-only {small_run}").stdout.count("none") == 2
+  })
+}
+
 test "each number on the command line is checked at both ends of its range" with scenarios {
   with_tool(() => {
     for (start, low, high) in [
