@@ -112,7 +112,7 @@ Collisions come at random, on average `--spacing` ticks apart. The default of 40
     printf '1000 1100\n1004 1103\n' > tmp/triggers.txt
     tmp/readout sweep 224 256 --triggers tmp/triggers.txt
 
-The exit code is 2 for bad input, 3 if output was lost, and 102 if the system refuses the memory. [NOTES.md](NOTES.md) has the finer rules, and what isn't simulated.
+Repeating an option that takes a value is bad input, even with the same value, but a depth can be repeated. The exit code is 2 for bad input, 3 if output was lost, and 102 if the system refuses the memory. [NOTES.md](NOTES.md) has the finer rules, and what isn't simulated.
 
 ## Zero suppression, and finding a noisy channel
 Real front ends send only their hits. `--occupancy FILE` works with all three commands, and gives the percentage of each channel's samples that are hits, from 0 to 100 with up to four decimals:

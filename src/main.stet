@@ -178,7 +178,7 @@ fn report_error(exit_code: u8, message: Str) -> u8 {
 }
 
 fn main() -> u8 {
-  options = cli.read<Options>("readout") catch e { return cli.report(e) }
+  options = cli.read<Options>("readout", reject_repeats: true) catch e { return cli.report(e) }
   run(options) catch failure {
     return match failure {
       BadInput(bad) => report_error(2, bad.message)
