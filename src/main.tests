@@ -574,6 +574,53 @@ test "a run is long enough from tick 100 * (depth + jitter)" with scenarios {
   })
 }
 
+fn ran_out(depth: Int) -> Text {
+  "readout: warning: the triggers ran out before depth {depth} had enough misses\n"
+}
+
+test "each command says if the triggers ran out, unless the last one gave it enough"
+    with scenarios {
+  with_tool(() => {
+    // The second and third of these triggers are missed.
+    for command in ["trace", "events", "sweep"] {
+      short = if command == "sweep" { too_short(208) } else { "" }
+      whole = run_command("{command} 208 --collisions 3")
+      expect run_command("{command} 208 --collisions 3 --misses 5")
+        == CommandResult { stdout: whole.stdout, stderr: short + ran_out(208) }
+      expect run_command("{command} 208 --collisions 3 --misses 2").stderr == short
+    }
+  })
+}
+
+test "a file's triggers can run out too" with scenarios {
+  with_tool(() => {
+    write_file("times", "10 12\n13 15\n30 40\n60 62\n")
+    events = printed("""
+      collision,channel,first_tick,samples
+      10,cal/0/0,9,82 218 162
+      10,cal/0/1,9,94 179 182
+      60,cal/0/0,59,123 20 104
+      60,cal/0/1,59,83 82 1
+      """)
+    expect run_command("events 8 --detector cal --triggers times --misses 3")
+      == CommandResult { ..events, stderr: ran_out(8) }
+
+    tables = printed("""
+      2 channels on 1 link, 4 collisions
+
+      depth  missed  fraction  channels responsible  overwritten  no room  sole cause
+          8       2  50.0000%  cal/0/0-1                       1        1           2
+         24       0   0.0000%  none
+
+      depth  events checked  samples in events  samples sent
+          8               2                 12            12
+         24               4                 24            24
+      """)
+    expect run_command("sweep 8 24 --detector cal --triggers times --misses 2")
+      == CommandResult { ..tables, stderr: ran_out(24) }
+  })
+}
+
 // The tick in which a trace's last trigger was decided.
 fn last_decision(trace: Str) -> Int {
   trace.lines().last()?.split(',').get(1)?.to_int() else panic("a trace has a trigger")
