@@ -463,7 +463,7 @@ test "a sweep goes on until its last depth has enough, in whichever order they c
 
 test "if the triggers run out first, the output is as it is without --misses" with scenarios {
   with_tool(() => {
-    expect run_command("sweep 8 12 {cal_run} --misses 5") == printed("""
+    tables = printed("""
       2 channels on 1 link, 7 collisions
 
       depth  missed  fraction  channels responsible  overwritten  no room  sole cause
@@ -474,14 +474,17 @@ test "if the triggers run out first, the output is as it is without --misses" wi
           8               3                 18            18
          12               5                 30            26
       """)
+    expect run_command("sweep 8 12 {cal_run} --misses 5")
+      == CommandResult { ..tables, stderr: ran_out(8) + ran_out(12) }
 
     // In the first, only one of the depths has enough.
-    for command in ["sweep 8 99 {cal_run}", "trace 12 {cal_run}", "events 12 {cal_run}"] {
-      expect run_command("{command} --misses 3") == run_command(command)
+    for (command, depth) in [("sweep 8 99", 99), ("trace 12", 12), ("events 12", 12)] {
+      expect run_command("{command} {cal_run} --misses 3")
+        == CommandResult { ..run_command("{command} {cal_run}"), stderr: ran_out(depth) }
     }
 
     expect run_command("sweep 1 --timing-only --misses 20001")
-      == run_command("sweep 1 --timing-only")
+      == CommandResult { ..run_command("sweep 1 --timing-only"), stderr: ran_out(1) }
   })
 }
 
@@ -626,12 +629,13 @@ fn last_decision(trace: Str) -> Int {
   trace.lines().last()?.split(',').get(1)?.to_int() else panic("a trace has a trigger")
 }
 
-test "a sweep warns of just the depths that its random triggers end too soon for" (seed: Int)
+test "a random run warns of just the depths that it has too few ticks or misses for" (seed: Int)
     with scenarios {
   var rng = random.new(seed)
   depths = List.filled_by(rng.between(1, 4), _ => rng.between(3, 9))
   jitter = rng.below(4)
-  stop = if rng.chance(0.5) { " --misses {rng.between(1, 12)}" } else { "" }
+  enough = if rng.chance(0.5) { rng.between(1, 12) } else { 0 }
+  stop = if enough > 0 { " --misses {enough}" } else { "" }
   beam = "--collisions {rng.between(1, 150)} --spacing 10 --latency 1 --jitter {jitter}"
   given = "--detector cal {beam} --seed {seed}{stop}"
   command = "sweep {depths.map(depth => "{depth}").join(" ")} {given}"
@@ -639,13 +643,17 @@ test "a sweep warns of just the depths that its random triggers end too soon for
     // A sweep ends where the longest of its depths' traces does.
     traces = depths.map(depth => run_command("trace {depth} {given}"))
     end = traces.map(trace => last_decision(trace.stdout)).max() else panic("there is a depth")
-    expected = depths.filter(depth => end < 100 * (depth + jitter)).map(too_short).join("")
+    short = depths.filter(depth => end < 100 * (depth + jitter)).map(too_short)
+    lacking = List.filled_by(depths.size, index => {
+      if traces[index].stdout.count("cal/") < enough { ran_out(depths[index]) } else { "" }
+    })
+
     for result in [run_command(command), run_command("{command} --timing-only")] {
-      expect result.exit_code == 0 and result.stderr == expected
+      expect result.exit_code == 0 and result.stderr == (short + lacking).join("")
     }
 
-    expect traces.all(trace => trace.stderr == "")
-    expect run_command("events {depths[0]} {given}").stderr == ""
+    expect traces.map(trace => trace.stderr) == lacking
+    expect run_command("events {depths[0]} {given}").stderr == lacking[0]
   })
 }
 
@@ -661,7 +669,7 @@ test "one tick decides whether a run is too short, whatever its jitter" (seed: I
 }
 
 // Runs a command on a world's detector and triggers, and returns the lines that it prints.
-fn lines_of(command: Str, world: World) -> List<Text> {
+fn lines_of(command: Str, world: World, warnings: Str = "") -> List<Text> {
   parts = world.parts.map(part => {
     "{part.name} {part.links} {part.channels} {part.bits} {part.rate} {part.before} {part.after}\n"
   })
@@ -671,7 +679,7 @@ fn lines_of(command: Str, world: World) -> List<Text> {
   write_file("levels", world.occupancy)
   hits = if world.occupancy.is_empty() { "" } else { " --occupancy levels --seed {world.seed}" }
   result = run_command("{command} {world.depth} --detector parts --triggers times{hits}")
-  expect result.exit_code == 0 and result.stderr == ""
+  expect result.exit_code == 0 and result.stderr == warnings
   result.stdout.lines().map(line => "{line}")
 }
 
@@ -811,8 +819,10 @@ test "each command stops where the model has enough misses" (seed: Int, pick: u8
   with_tool(() => {
     for world in model.worlds(seed) {
       shorter = world.until_enough([world.depth], enough)
+      missed = model.run(world).outcomes.count(outcome => not outcome.is_accepted())
+      warnings = if missed < enough { ran_out(world.depth) } else { "" }
       for command in ["trace", "events", "sweep"] {
-        stopped = lines_of("{command} --misses {enough}", world)
+        stopped = lines_of("{command} --misses {enough}", world, warnings)
         expect stopped == lines_of(command, shorter)
 
         // Stopping changes no verdict or event that came before it.
