@@ -32,7 +32,7 @@ None.
 - A sweep's percentages have four decimal places, and more in a run of over a million collisions, so that a single miss always shows.
 - A decision that comes before the last sample of any part's window is bad input, and not a refusal.
 - Triggers are handled in the order of their decisions, and ties in the order of the file, or of the collisions if they're random. A file may repeat a collision, which then makes two events.
-- `--misses N` takes 1 to 10^9, and counts misses of either cause. A run stops with the trigger that gives it enough, even if others are decided in the same tick, and the events that it has accepted are still delivered whole. It prints just what a run of the triggers that it handled would.
+- `--misses N` takes 1 to 10^9, and counts misses of either cause. A run stops with the trigger that gives it enough, even if others are decided in the same tick, and the events that it has accepted are still delivered whole. Its standard output is just what a run of the triggers that it handled would print.
 - A sweep stops when its last depth has enough, since all its depths are tried on the same collisions (rule 6). So the others can show more than N misses, and a depth that never gets N takes them all to the last trigger.
 - A run that stops has handled the first triggers of the whole run, in the order of their decisions. With jitter, those needn't be its first collisions, so giving their number as `--collisions` can make a different run.
 - Warnings are in the order of the depths, and a depth that's given twice is warned of twice. They follow the whole output, so a run whose output is lost or cut off gives none.

@@ -70,7 +70,7 @@ The first line gives the collisions handled. Every depth is tried on the same on
 
 N misses alone are no guarantee, since they can all come while a run is still too short. With a million collisions, `sweep 32768 --spacing 50` gives 42.7%, but 8.4% and a warning if `--misses 100` stops it.
 
-**The triggers ran out if any depth shows fewer than N under `missed`,** or if a trace has fewer than N refusals. The output is then what it would be without the option, and the exit code is still 0:
+**If the triggers run out first,** all three commands write a line to standard error for each depth that has fewer than N misses, after any that say the run is too short. Standard output is then what it would be without the option, and the exit code is still 0:
 
     $ tmp/readout sweep 384 512 --timing-only --collisions 1000000 --misses 100
     4,096 channels on 43 links, 1,000,000 collisions
@@ -78,8 +78,7 @@ N misses alone are no guarantee, since they can all come while a run is still to
     depth  missed  fraction  channels responsible  overwritten  no room  sole cause
       384   1,149   0.1149%  endcap/0/0-127                  0    1,149       1,149
       512      34   0.0034%  endcap/0/0-127                  0       34          34
-
-`events` doesn't show misses, so to tell there, run `sweep --timing-only` with the same depth and options.
+    readout: warning: the triggers ran out before depth 512 had enough misses
 
 Random collisions are drawn as they're needed, so a high limit costs no time or memory until it's used. A trigger file is always read whole. With `--misses`, a sweep works on all its depths at once, at about 8 bytes a collision for each. `trace` and `events` find where to stop before they print anything.
 

@@ -132,34 +132,42 @@ fn print_sweep(
 
   io.with_stdout(add => add(report.sweep_text(parts, stopped.trials, stopped.handled.size)))
   if random_jitter is some(jitter) { warn(report.too_short_warnings(stopped, jitter)) }
+  if misses is some(enough) { warn(report.ran_out_warnings(stopped, enough)) }
 }
 
 fn warn(messages: [Text]) {
   for message in messages { io.print_error("readout: warning: {message}") }
 }
 
-// Returns the triggers that a run at one depth handles before it stops.
-fn handled_at(parts: [Part], depth: Depth, take supply: Supply, misses: Misses?) -> List<Trigger> {
+// The triggers that a run at one depth handles before it stops, and what it has to warn of.
+data Handled { triggers: List<Trigger>, warnings: List<Text> }
+
+fn handled_at(parts: [Part], depth: Depth, take supply: Supply, misses: Misses?) -> Handled {
   proved require gate.can_be_supplied(parts, supply)
-  claim gate.can_be_offered(parts, result)
+  claim gate.can_be_offered(parts, result.triggers)
 
-  enough = misses else return supply.into_all()
-  sweep.run_until(parts, [depth], supply, enough, timing_only: true).handled
+  enough = misses else return Handled { triggers: supply.into_all(), warnings: [] }
+  stopped = sweep.run_until(parts, [depth], supply, enough, timing_only: true)
+  warnings = report.ran_out_warnings(stopped, enough)
+  Handled { triggers: take stopped.handled, warnings }
 }
 
-fn print_trace(parts: [Part], depth: Depth, offered: [Trigger]) {
-  proved require gate.can_be_offered(parts, offered)
+fn print_trace(parts: [Part], depth: Depth, handled: Handled) {
+  proved require gate.can_be_offered(parts, handled.triggers)
 
-  io.with_stdout(add => report.write_trace(parts, depth, offered, add))
+  io.with_stdout(add => report.write_trace(parts, depth, handled.triggers, add))
+  warn(handled.warnings)
 }
 
-fn print_events(parts: [Part], depth: Depth, offered: [Trigger]) {
-  proved require gate.can_be_offered(parts, offered)
+fn print_events(parts: [Part], depth: Depth, handled: Handled) {
+  proved require gate.can_be_offered(parts, handled.triggers)
 
   io.with_stdout(add => {
     add(report.events_header)
-    _ = builder.run(parts, depth, offered, event => report.write_event(parts, event, add))
+    _ = builder.run(parts, depth, handled.triggers, event => report.write_event(parts, event, add))
   })
+
+  warn(handled.warnings)
 }
 
 fn run(options: Options) {

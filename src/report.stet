@@ -4,7 +4,7 @@ import ./detector { Part, Ticks }
 import ./event { Event }
 import ./feed
 import ./gate { Depth, Fault, Gate, Verdict }
-import ./sweep { Stopped, Trial }
+import ./sweep { Misses, Stopped, Trial }
 import ./tally { Blame }
 import ./triggers { Trigger }
 
@@ -195,4 +195,11 @@ pub fn too_short_warnings(stopped: Stopped, jitter: Ticks) -> List<Text> {
     .map(trial => trial.depth)
     .filter(depth => stopped.is_too_short_for(depth, jitter))
     .map(depth => "the run is too short for depth {depth}, so its fraction may be too low")
+}
+
+pub fn ran_out_warnings(stopped: Stopped, enough: Misses) -> List<Text> {
+  stopped.trials.filter_map(trial => {
+    if trial.tally.missed >= enough { return none }
+    "the triggers ran out before depth {trial.depth} had enough misses"
+  })
 }
