@@ -49,12 +49,25 @@ pub simd fn Hits.count(self, tick: Int) -> Int {
   total
 }
 
-// Adds one to the count of each channel that has a hit in this tick.
-pub simd fn Hits.add_to(self, tick: Int, edit counts: [Int]) {
-  require counts.size == @channels()
+// Adds each channel's hits in the ticks from start up to end to its count, this many times over.
+pub simd fn Hits.add_to(self, edit counts: [Int], start: Int, end: Int, times: Int) {
+  require counts.size == @channels(), 0 <= end - start < 1 << 32
 
-  key = @row_key(tick)
-  for channel, threshold in @thresholds { counts[channel] += Int(draw(key, channel) < threshold) }
+  var found = List.filled(@channels(), u32(0))
+  for tick in start..end {
+    invariant found.size == @channels() and every count in found { count <= tick - start }
+
+    key = @row_key(tick)
+    for channel, threshold in @thresholds {
+      // So the sums need no guard, and are vectorized.
+      invariant found.size == @channels()
+      invariant every other, count in found { count <= tick - start + Int(other < channel) }
+
+      found[channel] += u32(draw(key, channel) < threshold)
+    }
+  }
+
+  for channel, count in found { counts[channel] += times * Int(count) }
 }
 
 // Returns the channel of a tick's hit that has this many hits below it.

@@ -4,6 +4,7 @@ import ./detector { Part, Ticks }
 import ./event { Event }
 import ./feed
 import ./gate { Depth, Fault, Gate, Verdict }
+import ./noise
 import ./sweep { Misses, Stopped, Trial }
 import ./tally { Blame }
 import ./triggers { Trigger }
@@ -162,9 +163,11 @@ fn Culprit.cells(self) -> List<Text>? {
     @blame.sole_cause.with_commas(),
   ]
 
-  if @link is some(link) and @blame.noisiest() is some(channel) {
+  link = @link else return cells
+  hits = @blame.noise.by_channel(@part, link)
+  if noise.noisiest(hits) is some(channel) {
     cells.push(@part.channel_name(link, channel))
-    cells.push("{@blame.hits[channel].with_commas()} of {@blame.hits.sum().with_commas()}")
+    cells.push("{hits[channel].with_commas()} of {hits.sum().with_commas()}")
   }
 
   cells

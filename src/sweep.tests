@@ -1,8 +1,9 @@
 import ./model
+import ./noise { Noise }
 import ./tally { Blame }
 import ./triggers { Beam }
 
-// Works out a row's blame from the samples that the model couldn't deliver.
+// Works out a row's blame, apart from its noise, from the samples that the model couldn't deliver.
 fn blame_in(world: model.World, outcomes: [model.Outcome], culprit: model.Culprit) -> Blame {
   var blame = Blame {}, channels = List<Size>()
   for outcome in outcomes {
@@ -12,7 +13,7 @@ fn blame_in(world: model.World, outcomes: [model.Outcome], culprit: model.Culpri
     for sample in failure.samples { channels.push(sample.channel.channel) }
   }
 
-  Blame { ..blame, lowest_channel: channels.min(), hits: world.hits_of(outcomes, culprit) }
+  Blame { ..blame, lowest_channel: channels.min() }
 }
 
 test "each depth's counts and blame are the model's" (seed: Int) {
@@ -30,7 +31,17 @@ fn check_trials(world: model.World) {
     expect trial.tally.missed == outcomes.size - trial.tally.kept
     var rows = List<Blame>()
     for part, own in trial.tally.blame { rows += [own] + trial.tally.link_blame[part] }
-    expect rows == model.culprits(world.parts).map(culprit => blame_in(world, outcomes, culprit))
+    culprits = model.culprits(world.parts)
+    expect rows.map(row => Blame { ..row, noise: Noise.new() })
+      == culprits.map(culprit => blame_in(world, outcomes, culprit))
+    for index, culprit in culprits {
+      hits = world.hits_of(outcomes, culprit)
+      if culprit.link is some(link) and not hits.is_empty() {
+        expect rows[index].noise.by_channel(world.parts[culprit.part], link) == hits
+      } else {
+        expect rows[index].noise == Noise.new()
+      }
+    }
   }
 }
 

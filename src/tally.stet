@@ -1,9 +1,8 @@
 // Counts the collisions that are missed at one depth, and the channels responsible.
 import ./detector { Part }
 import ./gate { Fault, Verdict }
-import ./hits { Hits }
+import ./noise { Noise }
 import ./triggers { Tick }
-import ./windows { Span }
 
 // The share that a part, or one of its links, has in the refusals. Several can be at fault in the
 // same one.
@@ -12,9 +11,7 @@ pub data Blame {
   no_room: Int = 0,
   sole_cause: Int = 0,           // the refusals in which nothing else was at fault
   lowest_channel: Size? = none,  // on each link, those from here up have been at fault
-
-  // Each channel's hits in the windows that a link lacked room for. It's empty until the first.
-  hits: List<Int> = [],
+  noise: Noise = Noise.new(),    // the hits in the windows that a link lacked room for
 }
 
 pub type Tally {
@@ -46,11 +43,10 @@ pub fn Tally.add(edit self, parts: [Part], collision: Tick, verdict: Verdict) {
       for index, fault in faults {
         invariant @is_after(old self, faults[..index], faults.size == 1)
 
-        part = parts[fault.part]
         if fault.link is some(link) {
           edit blame = @link_blame[fault.part][link]
           blame.add(fault, is_alone: faults.size == 1)
-          add_hits(edit blame.hits, part.hits[link], windows.window(part, collision))
+          blame.noise.add(parts[fault.part], link, collision)
         } else {
           @blame[fault.part].add(fault, is_alone: faults.size == 1)
         }
@@ -67,17 +63,6 @@ fn Blame.add(edit self, fault: Fault, is_alone: Bool) {
 
   if is_alone { @sole_cause += 1 }
   @lowest_channel = min(@lowest_channel else fault.channel, fault.channel)
-}
-
-fn add_hits(edit counts: List<Int>, link: Hits, window: Span) {
-  counts.grow_to(link.channels(), 0)
-  for tick in window.start..window.end { link.add_to(tick, edit counts) }
-}
-
-// The channel with the most hits, and the lowest on a tie. It's none if there were no hits.
-pub fn Blame.noisiest(self) -> Size? {
-  most = try @hits.max()
-  if most == 0 { none } else { @hits.find(most) }
 }
 
 // Whether all the blame is that of `before`, once some faults have been added.
