@@ -147,6 +147,8 @@ All of link 3's channels lacked room, since they wait in one queue. `noisiest` i
 
 With every part of the example suppressed, a sweep takes about seven seconds for each depth on four cores. `--timing-only` takes two or three, since it still has to find the hits in every window.
 
+Windows that overlap share that work, even when they're refused. With the detector `tpc 32 128 10 40 0 3999` and the occupancy `tpc 5`, `sweep 8192 --timing-only --latency 4000` takes about 15 seconds, and about 4 with `--spacing 40`. A jitter of over 30 windows loses some of the saving, and so do windows that have over eight million ticks between all their links.
+
 ## How sure it is
 These hold for every detector, occupancy, depth and list of triggers that the program takes. They're about runs that finish, and don't rule out a panic or a lack of memory.
 
@@ -155,11 +157,12 @@ The *gate* is the code that accepts or refuses a trigger, from what the links al
 **Proved, for the hits** (src/hits.stet):
 - For one seed, channel and tick, raising the channel's occupancy never removes a hit, and the other channels' occupancies make no difference. 0% has no hits, and 100% has nothing else.
 
-**Proved, for the decisions** (src/gate.stet and src/windows.stet):
+**Proved, for the decisions** (src/gate.stet, src/windows.stet and src/hit_cache.stet):
 - A trigger is pinned in every part of the detector, or it changes nothing.
 - A trigger is accepted exactly when no ring has overwritten its window and, by the links' rates and queues, every new sample would leave before its ring came round to it. That includes empty samples, on every link of a suppressed part.
 - Every refusal names a buffer that had overwritten a sample of the window, or that couldn't have sent one in time. It lists each link at fault once, in the detector's order, with that link's lowest channel at fault. Where a suppressed link lacks room, the sample is that channel's earliest that would be late.
 - A trigger asks the links for just those samples of its window that no accepted trigger has asked for.
+- A remembered count of a link's hits is always what counting them again would give.
 - Triggers reach the gate in the order of their decisions, and after their windows are stored.
 
 **Proved, for the samples** (src/lane.stet and src/builder.stet):

@@ -6,6 +6,7 @@ import ./detector { Part }
 import ./event { Event, PartLink }
 import ./feed { Feed }
 import ./gate { Depth, Gate, Order }
+import ./hit_cache
 import ./lane { Lane, has_blocks }
 import ./signal { Source }
 import ./slots
@@ -44,7 +45,7 @@ fn run_in_batches<E>(
   proved require gate.can_be_offered(parts, offered)
 
   var decider = Gate.new(parts, depth), builder = Builder.new(parts, depth)
-  var orders = List<Order>(), events = 0
+  var caches = hit_cache.for_parts(parts, depth), orders = List<Order>(), events = 0
 
   // For the proofs: the gate as the batch began and after each order, and the collisions so far.
   spec var gates: List<Gate> = [decider]
@@ -55,11 +56,11 @@ fn run_in_batches<E>(
 
     // The lanes are a batch behind the gate.
     invariant gates[0].parts == parts and builder.is_in_step(gates[0])
-    invariant decider.is_ready_for(offered[index..])
+    invariant decider.is_ready_for(offered[index..]) and hit_cache.are_for(caches, decider.parts)
     invariant accepted == visited + orders.map(order => order.trigger.collision)
     invariant events == visited.size and (index < offered.size or orders.is_empty())
 
-    if decider.decide(trigger) is :accepted(order) {
+    if decider.decide(trigger, edit caches) is :accepted(order) {
       orders.push(order)
       spec gates = gates + [decider]
       spec accepted = accepted + [trigger.collision]

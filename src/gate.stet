@@ -11,6 +11,7 @@
 //
 // In a suppressed part, an empty sample takes no bits, but it waits its turn like any other.
 import ./detector { Part, Rate, Ticks, max_ticks }
+import ./hit_cache { HitCache }
 import ./hits { Hits }
 import ./triggers { Supply, Tick, Trigger }
 import ./windows { Accepted, Neighbors, Span }
@@ -77,8 +78,9 @@ pub fn Gate.is_in_turn(self, trigger: Trigger) -> Bool {
   trigger.decision >= @clock and trigger.decision >= trigger.collision + @min_delay
 }
 
-pub fn Gate.decide(edit self, trigger: Trigger) -> Verdict {
-  proved require @is_in_turn(trigger)
+// The caches only save time. They're apart from the gate, since a refusal changes them too.
+pub fn Gate.decide(edit self, trigger: Trigger, edit caches: [HitCache]) -> Verdict {
+  proved require @is_in_turn(trigger), hit_cache.are_for(caches, @parts)
   require @is_in_turn(trigger)
   spec request = Order { trigger, neighbors: (old self).accepted.neighbors(trigger.collision) }
 
@@ -95,6 +97,7 @@ pub fn Gate.decide(edit self, trigger: Trigger) -> Verdict {
   claim if result is :accepted(given) { @follows(old self, given) }
 
   claim @parts == old @parts and @min_delay == old @min_delay and @clock <= trigger.decision
+  claim hit_cache.are_for(caches, @parts)
 
   // A refusal names a buffer, and all that it says is true.
   claim if result is :refused(named) {
@@ -110,11 +113,11 @@ pub fn Gate.decide(edit self, trigger: Trigger) -> Verdict {
   order = Order { trigger, neighbors: @accepted.neighbors(trigger.collision) }
   var faults = List<Fault>()
   for index in 0..@parts.size {
-    invariant are_in_order(faults)
+    invariant are_in_order(faults) and hit_cache.are_for(caches, @parts)
     invariant every fault in faults { fault.part < index and @is_true(fault, order) }
     invariant every done in 0..index { @names_each_link(faults, done, order) }
 
-    @add_faults(index, order, edit faults)
+    @add_faults(index, order, edit caches[index], edit faults)
   }
 
   if not faults.is_empty() { return :refused(faults) }
@@ -122,10 +125,18 @@ pub fn Gate.decide(edit self, trigger: Trigger) -> Verdict {
   :accepted(order)
 }
 
-fn Gate.add_faults(self, index: Size, order: Order, edit faults: List<Fault>) {
+fn Gate.add_faults(
+  self,
+  index: Size,
+  order: Order,
+  edit cache: HitCache,
+  edit faults: List<Fault>,
+) {
   require index < @parts.size, @is_in_turn(order.trigger)
   proved require are_in_order(faults), every fault in faults { fault.part < index }
+  proved require cache.hits == @parts[index].hits
   spec earlier = (old faults).size
+  claim cache.hits == old cache.hits
   claim faults.size >= earlier and faults[..earlier] == old faults and are_in_order(faults)
   claim every at in earlier..faults.size {
     faults[at].part == index and @is_true(faults[at], order)
@@ -139,6 +150,7 @@ fn Gate.add_faults(self, index: Size, order: Order, edit faults: List<Fault>) {
   if oldest + @depth <= order.trigger.decision {
     faults.push(Fault { part: index, cause: :overwritten, channel: 0, tick: oldest })
   } else if part.is_suppressed() {
+    cache.load(windows.unshared(part, order.trigger.collision, order.neighbors))
     for link in 0..part.links {
       invariant every at in earlier..faults.size {
         faults[at].part == index
@@ -146,7 +158,7 @@ fn Gate.add_faults(self, index: Size, order: Order, edit faults: List<Fault>) {
           and @is_true(faults[at], order)
       }
 
-      if @find_link_fault(index, link, order) is some(fault) { faults.push(fault) }
+      if @find_link_fault(index, link, order, cache) is some(fault) { faults.push(fault) }
     }
   } else if @find_part_fault(index, order) is some(fault) {
     faults.push(fault)
@@ -190,10 +202,10 @@ fn Gate.find_part_fault(self, index: Size, order: Order) -> Fault? {
 }
 
 // Finds where a link of a suppressed part lacks room. Any tick can have the most hits, so it tries
-// them all.
-fn Gate.find_link_fault(self, index: Size, link: Size, order: Order) -> Fault? {
+// them all, or until channel 0 is late.
+fn Gate.find_link_fault(self, index: Size, link: Size, order: Order, cache: HitCache) -> Fault? {
   require index < @parts.size, link < @parts[index].hits.size, @is_in_turn(order.trigger)
-  proved require @has_window(index, order)
+  proved require @has_window(index, order), cache.hits == @parts[index].hits
   claim (result is none) == @has_room(index, link, order)
   claim if result is some(fault) {
     fault.part == index and fault.link == link and @is_true(fault, order)
@@ -232,7 +244,7 @@ fn Gate.find_link_fault(self, index: Size, link: Size, order: Order) -> Fault? {
     }
 
     spare_bits = (tick + @depth - now) * part.rate - bits_ahead
-    row_bits = hits.count(tick) * hit_bits
+    row_bits = cache.count(link, tick) * hit_bits
     bits_ahead += row_bits
     if spare_bits >= row_bits {
       proof late_from(hits, tick, hit_bits, spare_bits, part.channels)
@@ -244,6 +256,7 @@ fn Gate.find_link_fault(self, index: Size, link: Size, order: Order) -> Fault? {
     proof late_from(hits, tick, hit_bits, spare_bits, channel)
     if found is some(earlier) and earlier.channel <= channel { continue }
     found = Fault { part: index, link, cause: :no_room, channel, tick }
+    if channel == 0 { return found }
   }
 
   found

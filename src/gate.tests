@@ -9,10 +9,12 @@ const long = Part { name: "long", links: 1, channels: 1, bits: 1, rate: 99, befo
 
 // Returns each trigger's faults, which are none if it's accepted.
 fn faults(parts: [Part], depth: Depth, times: [(Tick, Tick)]) -> List<List<Fault>> {
-  var gate = Gate.new(parts, depth)
-  times.map(((collision, decision)) => match gate.decide(Trigger { collision, decision }) {
-    :accepted(_) => List<Fault>()
-    :refused(found) => found
+  var gate = Gate.new(parts, depth), caches = hit_cache.for_parts(parts, depth)
+  times.map(((collision, decision)) => {
+    match gate.decide(Trigger { collision, decision }, edit caches) {
+      :accepted(_) => List<Fault>()
+      :refused(found) => found
+    }
   })
 }
 

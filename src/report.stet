@@ -4,6 +4,7 @@ import ./detector { Part, Ticks }
 import ./event { Event }
 import ./feed
 import ./gate { Depth, Fault, Gate, Verdict }
+import ./hit_cache { HitCache }
 import ./noise
 import ./sweep { Misses, Stopped, Trial }
 import ./tally { Blame }
@@ -14,18 +15,19 @@ const trace_header = "collision,decision,verdict,buffer,sample\n"
 pub fn write_trace<E>(parts: [Part], depth: Depth, offered: [Trigger], add: fn([u8]) fails E) {
   proved require gate.can_be_offered(parts, offered)
 
-  var decider = Gate.new(parts, depth)
+  var decider = Gate.new(parts, depth), caches = hit_cache.for_parts(parts, depth)
   add(trace_header)
   for index, trigger in offered {
-    invariant decider.is_ready_for(offered[index..])
+    invariant decider.is_ready_for(offered[index..]) and hit_cache.are_for(caches, decider.parts)
 
-    add(trace_trigger(edit decider, trigger))
+    add(trace_trigger(edit decider, trigger, edit caches))
   }
 }
 
 // Decides a trigger, and returns its line of the trace.
-fn trace_trigger(edit decider: Gate, trigger: Trigger) -> Text {
-  proved require decider.is_in_turn(trigger)
+fn trace_trigger(edit decider: Gate, trigger: Trigger, edit caches: [HitCache]) -> Text {
+  proved require decider.is_in_turn(trigger), hit_cache.are_for(caches, decider.parts)
+  claim hit_cache.are_for(caches, decider.parts)
   claim decider.min_delay == old decider.min_delay and decider.clock <= trigger.decision
   claim if (old decider).can_accept(trigger) {
     result == "{trigger.collision},{trigger.decision},accepted,,\n"
@@ -38,7 +40,7 @@ fn trace_trigger(edit decider: Gate, trigger: Trigger) -> Text {
   }
 
   spec before = decider
-  verdict = decider.decide(trigger)
+  verdict = decider.decide(trigger, edit caches)
   line = trace_line(decider.parts, trigger, verdict)
   prove if verdict is :refused(faults) {
     before.is_true_of(faults[0], trigger) and is_refusal(line, before.parts, trigger, faults[0])

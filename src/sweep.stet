@@ -3,6 +3,7 @@ import parallel
 import ./builder { Traffic }
 import ./detector { Part, Ticks }
 import ./gate { Depth, Gate }
+import ./hit_cache { HitCache }
 import ./tally { Tally }
 import ./triggers { Supply, Trigger }
 
@@ -142,10 +143,12 @@ fn into_trials(take counters: List<Counter>) -> List<Trial> {
 }
 
 // One depth, partway through the triggers.
-type Counter { decider: Gate, tally: Tally }
+type Counter { decider: Gate, caches: List<HitCache>, tally: Tally }
+  claim hit_cache.are_for(@caches, @decider.parts)
 
 fn Counter.new(parts: [Part], depth: Depth) -> Counter {
-  Counter { decider: Gate.new(parts, depth), tally: Tally.new(parts) }
+  caches = hit_cache.for_parts(parts, depth)
+  Counter { decider: Gate.new(parts, depth), caches, tally: Tally.new(parts) }
 }
 
 fn Counter.handled(self) -> Int { @tally.kept + @tally.missed }
@@ -154,7 +157,7 @@ fn Counter.add(edit self, parts: [Part], trigger: Trigger) {
   proved require @decider.is_in_turn(trigger)
   claim identical((old self).after(parts, trigger), some(self))
 
-  @tally.add(parts, trigger.collision, @decider.decide(trigger))
+  @tally.add(parts, trigger.collision, @decider.decide(trigger, edit @caches))
 }
 
 // Goes on from where it left off, until it has handled the triggers needed and has enough misses.
@@ -208,6 +211,6 @@ fn first_counter(parts: [Part], depth: Depth) -> Counter? { Counter.new(parts, d
 fn Counter.after(self, parts: [Part], trigger: Trigger) -> Counter? {
   if not @decider.is_in_turn(trigger) { return none }
   var next = copy self
-  next.tally.add(parts, trigger.collision, next.decider.decide(trigger))
+  next.tally.add(parts, trigger.collision, next.decider.decide(trigger, edit next.caches))
   next
 }
