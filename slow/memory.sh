@@ -1,0 +1,35 @@
+#!/bin/sh
+# Compares the peak memory of the built program, $PROGRAM, with README.md's figures. It depends on
+# the machine and needs GNU time, so run it by hand, in an empty folder.
+set -eu
+
+failed=0
+
+# Takes a part's links, channels and ticks in a window, the collisions, and the depth.
+check() {
+  links=$1 channels=$(($1 * $2)) window=$3 collisions=$4 depth=$5
+  echo "tpc $1 $2 16 100000000 0 $((window - 1))" > parts
+  echo 'tpc 100' > levels
+  for command in sweep events; do
+    for hits in '' '--occupancy levels'; do
+      /usr/bin/time -o peak -f %M "$PROGRAM" $command $depth --detector parts $hits \
+        --latency $window --jitter 0 --collisions $collisions > /dev/null 2> warnings
+      measured=$(($(cat peak) * 1024))
+      figure=$(figure)
+      echo "$command $* $hits: $((measured / 1000000)) MB, for a figure of $((figure / 1000000))"
+      if [ $measured -gt $((figure * 3 / 2)) ] || [ $measured -lt $((figure / 2)) ]; then
+        echo "  which is too far off"
+        failed=1
+      fi
+    done
+  done
+}
+
+# README.md's figures, in bytes, for the run that's being checked.
+figure() {
+  if [ -n "$hits" ]; then ring=6; else ring=4; fi
+  echo $((50 * collisions + depth * (ring * channels + 8 * links)))
+}
+
+check 32 128 20000 3 20100
+exit $failed
