@@ -32,4 +32,13 @@ figure() {
 }
 
 check 32 128 20000 3 20100
+check 32 128 20000 3 60000
+check 32 128 16 2000 20000
+check 32 128 200 100 300
+check 1024 4 20000 3 20100
+check 383 5 8829 4 8900
+check 1 4096 20000 3 20100
+check 1 1 20000000 3 20000100
+check 1000000 1 3 3 16
+check 1 1000000 3 3 16
 exit $failed
