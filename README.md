@@ -31,12 +31,6 @@ That takes a second or two for each depth on four cores. The rings go on recordi
 
     tmp/readout sweep 384 512 640 --timing-only --collisions 10000000
 
-A run needs memory for:
-- **Its triggers:** 30 to 50 bytes for each collision on four cores. More cores try more depths at once, at about 8 bytes more for each.
-- **Its rings,** if it moves samples: for each sample of depth, 4 bytes in each channel and 8 in each link. That's 17 GB for the example at a depth of a million. A suppressed channel takes 6 bytes in place of 4.
-
-Nothing checks that the machine has that much. A system that promises more than it has, as Linux does, may kill the run, and a sweep prints nothing until all its depths are done.
-
 ## Runs that are too short
 Links start idle, so deep rings miss nothing until they've filled. And with a long jitter, the first triggers to be decided are mostly the quick ones. Both give a short run too low a fraction.
 
@@ -80,7 +74,7 @@ N misses alone are no guarantee, since they can all come while a run is still to
       512      34   0.0034%  endcap/0/0-127                  0       34          34
     readout: warning: the triggers ran out before depth 512 had enough misses
 
-Random collisions are drawn as they're needed, so a high limit costs no time or memory until it's used. A trigger file is always read whole. With `--misses`, a sweep works on all its depths at once, at about 8 bytes a collision for each. `trace` and `events` find where to stop before they print anything.
+Random collisions are drawn as they're needed, so a high limit costs no time or memory until it's used. A trigger file is always read whole. With `--misses`, a sweep works on all its depths at once, at about 8 bytes a collision for each, plus any recent hit counts (see [Memory](#memory)). `trace` and `events` find where to stop before they print anything.
 
 ## Looking closer
 `trace` lists each trigger's verdict as CSV. A refusal names a buffer, and the tick of a sample that it had lost or would lose.
@@ -147,7 +141,26 @@ All of link 3's channels lacked room, since they wait in one queue. `noisiest` i
 
 With every part of the example suppressed, a sweep takes about seven seconds for each depth on four cores. `--timing-only` takes two or three, since it still has to find the hits in every window.
 
-Windows that overlap share that work, even when they're refused. With the detector `tpc 32 128 10 40 0 3999` and the occupancy `tpc 5`, `sweep 8192 --timing-only --latency 4000` takes about 15 seconds, and about 4 with `--spacing 40`. A jitter of over 30 windows loses some of the saving, and so do windows that have over eight million ticks between all their links.
+Windows that overlap share that work, even when they're refused. With the detector `tpc 32 128 10 40 0 3999` and the occupancy `tpc 5`, `sweep 8192 --timing-only --latency 4000` takes about 15 seconds, and about 4 with `--spacing 40`. A jitter of over 30 windows loses some of the saving, and so do windows that have millions of ticks between all their links.
+
+## Memory
+A run needs 5 MB, 300 bytes for each link, and memory for:
+- **Its triggers:** 30 to 50 bytes for each collision on four cores. More cores try more depths at once, at about 8 bytes more for each.
+- **Its rings,** if it moves samples: for each sample of depth, 4 bytes in each channel and 8 in each link. That's 17 GB for the example at a depth of a million. A suppressed channel takes 6 bytes in place of 4. A sweep has one depth's rings at a time, so count its deepest.
+- **Its events,** if it moves samples: for each tick of a window, 4 bytes in each channel, or 8 in a suppressed one, whatever its occupancy. Count at least 17 MB, since small events are built in batches. `events` needs 6 bytes more for each tick of the longest window, to print a line.
+- **The blame of its suppressed parts,** for each depth: 10 bytes in each channel, and in each link 600, plus 8 for each of a window's first 1,024 ticks.
+- **Their recent hit counts:** for each tick of the depth or of 32 windows, whichever is less, up to 8 bytes in each link and 16 in each part. That's never more than 67 MB in all, however long the run, but each depth that's being tried at once has its own.
+
+`events` moves samples, and so does `sweep` without `--timing-only`. **To size a job, allow half as much again as the sum,** since memory that's freed can't always be reused. Most runs that were measured took about the sum, but some with hundreds of links and several depths took a third more.
+
+With the detector `tpc 32 128 10 4000 0 19999`, these are the peaks at a depth of 20,100, with `--latency 20000 --collisions 3`:
+
+| | Rings | Events | The sum | `sweep` took | `events` took |
+|-|-|-|-|-|-|
+| Not suppressed | 334 MB | 328 MB | 667 MB | 665 MB | 665 MB |
+| With `tpc 5` | 499 MB | 655 MB | 1,165 MB | 1,247 MB | 1,247 MB |
+
+Nothing checks that the machine has that much. A system that promises more than it has, as Linux does, may kill the run, and a sweep prints nothing until all its depths are done.
 
 ## How sure it is
 These hold for every detector, occupancy, depth and list of triggers that the program takes. They're about runs that finish, and don't rule out a panic or a lack of memory.
@@ -196,4 +209,4 @@ The *gate* is the code that accepts or refuses a trigger, from what the links al
 - That the random triggers of a run that stops are the first of the whole run.
 - Reading files and options, the order of triggers that tie, and how random triggers are spread. One case is compared with the textbook formula for dead time.
 - That the test pattern differs between ticks and links. The proofs take it as the definition of what a channel measured.
-- The examples on this page, which test/readme.sh runs. The times and sizes that it quotes were measured by hand.
+- The examples on this page, which test/readme.sh runs. The times and sizes that it quotes were measured by hand, and slow/memory.sh measures the memory again.

@@ -27,9 +27,22 @@ check() {
 
 # README.md's figures, in bytes, for the run that's being checked.
 figure() {
-  if [ -n "$hits" ]; then ring=6; else ring=4; fi
-  echo $((50 * collisions + depth * (ring * channels + 8 * links)))
+  if [ -n "$hits" ]; then
+    ring=6 event=8
+    blame=$((10 * channels + links * (600 + 8 * $(least $window 1024))))
+    cache=$(least 67000000 $(($(least $depth $((32 * window))) * (8 * links + 16))))
+  else
+    ring=4 event=4 blame=0 cache=0
+  fi
+
+  rings=$((depth * (ring * channels + 8 * links)))
+  events=$((event * channels * window))
+  [ $events -gt 17000000 ] || events=17000000
+  [ $command = sweep ] || events=$((events + 6 * window))
+  echo $((5000000 + 300 * links + 50 * collisions + rings + events + blame + cache))
 }
+
+least() { echo $(($1 < $2 ? $1 : $2)); }
 
 check 32 128 20000 3 20100
 check 32 128 20000 3 60000
