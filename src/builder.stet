@@ -116,6 +116,7 @@ fn Builder.new(parts: [Part], depth: Depth) -> Builder {
   var lanes = List<Lane>()
   for index, part in parts {
     for number in 0..part.links {
+      // There's a lane for each link so far, in the detector's order.
       invariant are_lanes_of(
         lanes,
         parts,

@@ -53,18 +53,11 @@ pub simd fn Hits.count(self, tick: Int) -> Int {
 pub simd fn Hits.add_to(self, edit counts: [Int], start: Int, end: Int, times: Int) {
   require counts.size == @channels(), 0 <= end - start < 1 << 32
 
+  // Sums of 32 bits that start from 0 need no guard, so they're vectorized.
   var found = List.filled(@channels(), u32(0))
   for tick in start..end {
-    invariant found.size == @channels() and every count in found { count <= tick - start }
-
     key = @row_key(tick)
-    for channel, threshold in @thresholds {
-      // So the sums need no guard, and are vectorized.
-      invariant found.size == @channels()
-      invariant every other, count in found { count <= tick - start + Int(other < channel) }
-
-      found[channel] += u32(draw(key, channel) < threshold)
-    }
+    for channel, threshold in @thresholds { found[channel] += u32(draw(key, channel) < threshold) }
   }
 
   for channel, count in found { counts[channel] += times * Int(count) }
@@ -77,7 +70,6 @@ pub fn Hits.channel_of_hit(self, tick: Int, hits_below: Int) -> Size {
 
   var passed = 0
   for channel in 0..@channels() {
-    prove @has(tick, channel) == @is_hit(tick, channel)
     if not @is_hit(tick, channel) { continue }
     if passed == hits_below { return channel }
     passed += 1

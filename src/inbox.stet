@@ -54,6 +54,8 @@ pub fn Inbox.receive(edit self, tick: Int, row: [u16]) {
   @ticks[slot] = tick
   spec before = @cells
   @cells[slot * @row_size..(slot + 1) * @row_size].copy_from(row)
+
+  // The other slots keep their rows.
   prove every other in 0..@ticks.size {
     if other != slot {
       slots.row_in(@cells, @row_size, other) == slots.row_in(before, @row_size, other)

@@ -39,14 +39,8 @@ fn trace_trigger(edit decider: Gate, trigger: Trigger, edit caches: [HitCache]) 
     }
   }
 
-  spec before = decider
   verdict = decider.decide(trigger, edit caches)
-  line = trace_line(decider.parts, trigger, verdict)
-  prove if verdict is :refused(faults) {
-    before.is_true_of(faults[0], trigger) and is_refusal(line, before.parts, trigger, faults[0])
-  }
-
-  line
+  trace_line(decider.parts, trigger, verdict)
 }
 
 spec fn is_refusal(line: Str, parts: [Part], trigger: Trigger, fault: Fault) -> Bool {

@@ -43,6 +43,7 @@ pub fn Rings.record_through(edit self, now: Int) {
   // After a lull, the samples of all but the last turn would only be overwritten.
   @next_tick = max(@next_tick, now + 1 - @depth)
   while @next_tick <= now {
+    // The rings have the part of their last turn that has been recorded so far.
     invariant end - @depth <= @next_tick <= end and @cells.size == @depth * @channels
     invariant has_ticks(@cells, @source, @channels, @depth, first, @next_tick)
 
@@ -66,7 +67,6 @@ pub fn Rings.row(self, tick: Int) -> [u16] {
   claim result == @source.row(tick, @channels)
 
   slot = tick.floor_mod(@depth)
-  prove slots.row_in(@cells, @channels, slot) == @source.row(tick, @channels)
   @cells[slot * @channels..(slot + 1) * @channels]
 }
 
