@@ -82,5 +82,6 @@ pub inline fn HitCache.count(self, link: Size, tick: Int) -> Int {
 inline fn HitCache.slot_of(self, tick: Int) -> Size { tick & (@ticks.size - 1) }
 
 pub spec fn are_for(caches: [HitCache], parts: [Part]) -> Bool {
+  opaque
   caches.size == parts.size and every index, part in parts { caches[index].hits == part.hits }
 }
