@@ -5,23 +5,23 @@ import ./signal { Source }
 
 const files = [
   ("small", "fast 2 1 8 8 0 0\nslow 1 2 8 8 1 1\n"),
-  ("six", "10 11\n11 12\n14 15\n30 36\n40 47\n50 51\n"),
+  ("small_triggers", "10 11\n11 12\n14 15\n30 36\n40 47\n50 51\n"),
   ("bad", "\nfast 2\n"),
   ("early", "5 5\n"),
   ("empty", ""),
   ("pixels", "pix 3 4 6 4 1 0\ncal 1 2 8 8 0 0\n"),
-  ("five", "100 104\n102 106\n104 108\n120 130\n140 144\n"),
+  ("pixel_triggers", "100 104\n102 106\n104 108\n120 130\n140 144\n"),
   ("noisy", "pix 0\npix/1/2 100\npix/2/0-1 100\n"),
   ("cal", "cal 1 2 8 8 1 1\n"),
-  ("seven", "60 62\n10 12\n13 15\n14 16\n30 40\n38 40\n80 95\n"),
+  ("cal_triggers", "60 62\n10 12\n13 15\n14 16\n30 40\n38 40\n80 95\n"),
 ]
 
 // At a depth of 7, these triggers overlap, run out of room and come too late.
-const small_run = "--detector small --triggers six"
+const small_run = "--detector small --triggers small_triggers"
 
-const pixel_run = "--detector pixels --triggers five"
+const pixel_run = "--detector pixels --triggers pixel_triggers"
 
-const cal_run = "--detector cal --triggers seven"
+const cal_run = "--detector cal --triggers cal_triggers"
 
 pub fn with_tool(scene: fn()) {
   scenarios.run(main, autostart: false, files: files.map(file => (file.0, file.1.bytes)), scene)
@@ -52,9 +52,9 @@ test "a trace names a buffer for each refusal" with scenarios {
 test "a trace names the lowest channel that lacks room" with scenarios {
   // Tick 11's sample would leave in tick 15 for channel 0, and in tick 16 for channel 1.
   with_tool(() => {
-    write_file("one", "10 11\n")
+    write_file("lone_trigger", "10 11\n")
     for (depth, buffer) in [(4, "slow/0/0"), (5, "slow/0/1")] {
-      expect run_command("trace {depth} --detector small --triggers one")
+      expect run_command("trace {depth} --detector small --triggers lone_trigger")
         == printed("collision,decision,verdict,buffer,sample\n10,11,no_room,{buffer},11")
     }
   })
@@ -399,7 +399,8 @@ test "a channel's hits don't depend on the rest of the detector" with scenarios 
     write_file("levels", "pix 50\n")
     write_file("larger", "new 2 1 8 8 0 0\npix 4 5 9 40 1 0\n")
     patterns = ["pixels", "larger"].map(parts => {
-      run_command("events 99 --detector {parts} --triggers five --occupancy levels").stdout
+      given = "--detector {parts} --triggers pixel_triggers --occupancy levels"
+      run_command("events 99 {given}").stdout
         .lines()
         .filter(line => line.contains(",pix/2/3,"))
         .flat_map(line => line.cut_last(',').1?.words().map(word => word == "-") else [])
