@@ -1,6 +1,7 @@
 // Runs the real main on a simulated machine, and tests the plain use of each command. The tests in
 // end_to_end/ use the same machine for the other topics.
 import server/scenarios { CommandResult, run_command, start_command, write_file }
+import ./end_to_end/warnings { ran_out }
 import ./signal { Source }
 
 const files = [
@@ -72,6 +73,19 @@ test "a sweep gives the fraction missed and the channels responsible" with scena
   })
 }
 
+test "a run of over a million collisions has a fifth decimal place" with scenarios {
+  with_tool(() => {
+    write_file("parts", "cal 1 2 8 8 0 0\n")
+    beam = "--spacing 1 --latency 1 --jitter 0 --collisions 1000002"
+    expect run_command("sweep 4 --timing-only --detector parts {beam}") == printed("""
+      2 channels on 1 link, 1,000,002 collisions
+
+      depth   missed   fraction  channels responsible  overwritten  no room  sole cause
+          4  500,000  49.99990%  cal/0/1                         0  500,000     500,000
+      """)
+  })
+}
+
 test "blame is ordered by both causes together, and ties by the detector's order" with scenarios {
   // The triggers come 3, 7 and 9 ticks late. Either cause alone would give another order.
   with_tool(() => {
@@ -104,6 +118,24 @@ test "a full sweep adds what was sent, in which shared samples count once" with 
   })
 }
 
+test "an overwritten window is refused, even if all its samples were already sent" with scenarios {
+  with_tool(() => {
+    write_file("parts", "cal 1 1 16 16 2 2\n")
+    write_file("times", "10 12\n16 18\n13 30\n10 38\n")
+    expect run_command("sweep 30 31 --detector parts --triggers times") == printed("""
+      1 channel on 1 link, 4 collisions
+
+      depth  missed  fraction  channels responsible  overwritten  no room  sole cause
+         30       1  25.0000%  cal/0/0                         1        0           1
+         31       0   0.0000%  none
+
+      depth  events checked  samples in events  samples sent
+         30               3                 15            11
+         31               4                 20            11
+      """)
+  })
+}
+
 test "events lists each accepted window from every channel" with scenarios {
   var expected = "collision,channel,first_tick,samples"
   for collision in [10, 11, 50] {
@@ -121,6 +153,20 @@ test "events lists each accepted window from every channel" with scenarios {
 
   with_tool(() => {
     expect run_command("events 7 {small_run}") == printed(expected)
+  })
+}
+
+test "a repeated collision makes two events, and a window can begin before tick 0" with scenarios {
+  with_tool(() => {
+    write_file("parts", "cal 1 2 8 16 2 1\n")
+    write_file("times", "0 1\n0 3\n")
+    expect run_command("events 8 --detector parts --triggers times") == printed("""
+      collision,channel,first_tick,samples
+      0,cal/0/0,-2,237 23 0 170
+      0,cal/0/1,-2,226 109 0 134
+      0,cal/0/0,-2,237 23 0 170
+      0,cal/0/1,-2,226 109 0 134
+      """)
   })
 }
 
@@ -159,6 +205,23 @@ test "a comment ends with its line, even if lines end in a bare CR" with scenari
       11,12,accepted,,
       14,15,no_room,slow/0/0,15
       """)
+  })
+}
+
+test "files can end their lines in different ways, and go up to the last tick" with scenarios {
+  with_tool(() => {
+    write_file("parts", "fast 2 1 8 8 0 0 # inner\rslow 1 2 8 8 1 1 # outer\r")
+    last = 1_000_000_000_000_000_000
+    write_file("times", "10 11 # a burst\r\n11 12\r\n15 16\r\n{last - 1} {last}")
+    trace = printed("""
+      collision,decision,verdict,buffer,sample
+      10,11,accepted,,
+      11,12,accepted,,
+      15,16,no_room,slow/0/0,16
+      999999999999999999,1000000000000000000,accepted,,
+      """)
+    expect run_command("trace 7 --detector parts --triggers times --misses 2")
+      == CommandResult { ..trace, stderr: ran_out(7) }
   })
 }
 

@@ -1,6 +1,6 @@
 // Tests the command lines and files that the tool refuses.
 import server/scenarios { CommandResult, run_command, write_file }
-import /src/main { pixel_run, small_run, with_tool }
+import ../main { pixel_run, small_run, with_tool }
 
 fn refused(message: Str) -> CommandResult {
   CommandResult { exit_code: 2, stderr: "readout: {message}\n" }
@@ -24,6 +24,15 @@ test "a bad command line is refused" with scenarios {
       result = run_command(arguments)
       expect result.exit_code == 2 and result.stdout == ""
     }
+  })
+}
+
+test "a seed can't go with a trigger file unless there's an occupancy file" with scenarios {
+  with_tool(() => {
+    write_file("parts", "fast 2 1 8 8 0 0\nslow 1 2 8 8 1 3\n")
+    write_file("times", "10 13\n")
+    expect run_command("sweep 16 --detector parts --triggers times --seed 2")
+      == refused("--triggers can't be used with the options for random triggers")
   })
 }
 
@@ -121,6 +130,15 @@ test "a decision can't come before its window is stored" with scenarios {
     expect run_command("trace 7 --latency 23 --collisions 1").exit_code == 0
     expect run_command("trace 7 --detector small --triggers early")
       == refused("early:1: the decision comes before tick 6, when its window ends")
+  })
+}
+
+test "a decision has to wait for the part whose window ends last" with scenarios {
+  with_tool(() => {
+    write_file("parts", "fast 2 1 8 8 0 0\nslow 1 2 8 8 1 3\n")
+    write_file("times", "10 13\n20 22\n")
+    expect run_command("trace 16 --detector parts --triggers times")
+      == refused("times:2: the decision comes before tick 23, when its window ends")
   })
 }
 

@@ -1,6 +1,6 @@
 // Tests where --misses stops each command.
 import server/scenarios { run_command, write_file }
-import /src/main { cal_run, printed, with_tool }
+import ../main { cal_run, printed, with_tool }
 
 test "a trace stops with its last miss, even if another is decided in the same tick"
     with scenarios {
@@ -50,6 +50,24 @@ test "a sweep goes on until its last depth has enough, in whichever order they c
       expect lines[3..].sorted()
         == ["12 1 25.0000% cal/0/0-1 0 1 1", "8 3 75.0000% cal/0/0-1 1 2 3"]
     }
+  })
+}
+
+test "a depth that's given twice has its rows twice" with scenarios {
+  with_tool(() => {
+    expect run_command("sweep 8 12 8 {cal_run} --misses 1") == printed("""
+      2 channels on 1 link, 4 collisions
+
+      depth  missed  fraction  channels responsible  overwritten  no room  sole cause
+          8       3  75.0000%  cal/0/0-1                       1        2           3
+         12       1  25.0000%  cal/0/0-1                       0        1           1
+          8       3  75.0000%  cal/0/0-1                       1        2           3
+
+      depth  events checked  samples in events  samples sent
+          8               1                  6             6
+         12               3                 18            14
+          8               1                  6             6
+      """)
   })
 }
 

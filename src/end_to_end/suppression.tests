@@ -1,6 +1,6 @@
 // Tests what --occupancy does to each command.
 import server/scenarios { run_command, write_file }
-import /src/main { pixel_run, printed, with_tool }
+import ../main { pixel_run, printed, with_tool }
 
 test "events prints - for an empty sample" with scenarios {
   with_tool(() => {
@@ -71,6 +71,25 @@ test "a sweep has a row for each link that lacked room, with its noisiest channe
           8               0                  0             0
          12               2                 52            16
          24               5                130            40
+      """)
+  })
+}
+
+test "the noisiest channel is the lowest on a tie, and overlapping windows count whole"
+    with scenarios {
+  with_tool(() => {
+    write_file("parts", "pix 2 4 6 4 1 2\n")
+    write_file("times", "10 12\n11 13\n12 14\n12 15\n13 15\n14 16\n40 42\n")
+    write_file("levels", "pix 0\npix/1/1 100\npix/1/3 100\n")
+    result = run_command("sweep 16 --detector parts --triggers times --occupancy levels")
+    expect result == printed("""
+      8 channels on 2 links, 7 collisions
+
+      depth  missed  fraction  channels responsible  overwritten  no room  sole cause  noisiest      hits
+         16       5  71.4286%  pix/1/0-3                       0        5           5  pix/1/1   20 of 40
+
+      depth  events checked  samples in events  samples sent
+         16               2                 64            16
       """)
   })
 }

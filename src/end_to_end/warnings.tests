@@ -1,7 +1,7 @@
 // Tests the warnings that a run was too short, and that its triggers ran out.
 import random
 import server/scenarios { CommandResult, run_command, write_file }
-import /src/main { cal_run, printed, with_tool }
+import ../main { cal_run, printed, with_tool }
 
 fn too_short(depth: Int) -> Text {
   "readout: warning: the run is too short for depth {depth}, so its fraction may be too low\n"
