@@ -1,4 +1,5 @@
-import ./hits { Hits, full_occupancy }
+import ./helpers { suppressed }
+import ./hits { full_occupancy }
 
 const parts = [
   Part { name: "a", links: 2, channels: 3, bits: 16, rate: 1, before: 1, after: 0 },
@@ -32,7 +33,7 @@ test "an event is exact only if it has every sample of its own window, and no mo
 }
 
 test "a suppressed event is exact only if it has its hits, and no other sample" {
-  part = Part { ..parts[0], links: 1, hits: [Hits.new(1, "a", 0, [0, full_occupancy, 0])] }
+  part = suppressed(parts[0], [[0, full_occupancy, 0]])
   source = Source { link: 0, bits: 16 }
   cells: List<u16> = [0, source.sample(9, 1), 0, 0, 1, 0, 0, source.sample(10, 1), 0, 0, 1, 0]
   event = Event { collision: 10, cells }

@@ -1,4 +1,5 @@
-import ./hits { Hits, full_occupancy }
+import ./helpers { suppressed }
+import ./hits { full_occupancy }
 import ./model
 
 // A link takes four ticks to send one tick's samples, a channel in each.
@@ -54,26 +55,14 @@ test "a trigger that one part refuses pins nothing in another" {
     == [[overwritten(1, 2)], []]
 }
 
-// Suppresses a part. Each link is a pattern such as "-x", where x is a channel that's always hit.
-fn suppressed(part: Part, links: [Str]) -> Part {
-  hits = List.filled_by(links.size, link => {
-    Hits.new(1, part.name, link, links[link].bytes.map(c => if c == 'x' {
-      full_occupancy
-    } else {
-      0
-    }))
-  })
-
-  Part { ..part, links: links.size, channels: links[0].size, hits }
-}
-
 fn link_lacks_room(link: Size, channel: Size, tick: Int) -> Fault {
   Fault { ..no_room(0, channel, tick), link }
 }
 
 test "a hit takes its bits and an address, and each link has its own queue" {
   // A hit takes a tick, so tick 11's samples leave in tick 12 on link 1, and in 14 to 16 on link 2.
-  parts = [suppressed(Part { ..slow, bits: 6 }, ["----", "--x-", "x-xx"])]
+  on = full_occupancy
+  parts = [suppressed(Part { ..slow, bits: 6 }, [[0, 0, 0, 0], [0, 0, on, 0], [on, 0, on, on]])]
   expect faults(parts, 6, [(10, 11)]) == [[]]
   expect faults(parts, 5, [(10, 11)]) == [[link_lacks_room(2, 3, 11)]]
   expect faults(parts, 2, [(10, 11)]) == [[link_lacks_room(2, 0, 11)]]
@@ -82,7 +71,7 @@ test "a hit takes its bits and an address, and each link has its own queue" {
 
 test "an empty sample is late only if what's ahead of it is" {
   // The first trigger's hit leaves in tick 104, the last in which tick 95's samples can.
-  parts = [suppressed(Part { ..slow, bits: 7, rate: 2, after: 0 }, ["-x"])]
+  parts = [suppressed(Part { ..slow, bits: 7, rate: 2, after: 0 }, [[0, full_occupancy]])]
   expect faults(parts, 10, [(100, 101), (94, 102), (95, 102)])
     == [[], [link_lacks_room(0, 0, 94)], [link_lacks_room(0, 1, 95)]]
 }

@@ -1,6 +1,7 @@
 import sim
 import tasks
-import ./hits { Hits, full_occupancy }
+import ./helpers { suppressed }
+import ./hits { full_occupancy }
 import ./signal { Source }
 
 // A row takes a tick and a half.
@@ -52,13 +53,9 @@ test "a link that's too late panics, and doesn't send the wrong samples" {
   expect tasks.isolated(() => send_two_rows(6)) fails _
 }
 
-fn suppressed(levels: [hits.Occupancy]) -> Part {
-  Part { ..part, rate: 1, hits: [Hits.new(1, part.name, 0, levels)] }
-}
-
 test "a suppressed link spends time on its hits alone" {
   // A hit takes 4 bits and an address of 2.
-  noisy = suppressed([0, full_occupancy, 0])
+  noisy = suppressed(Part { ..part, rate: 1 }, [[0, full_occupancy, 0]])
   var link = link_of(noisy, 20)
   link.send(noisy, 5, Span { start: 0, end: 2 }, (tick, row) => {
     expect row == [0, source.sample(tick, 1), 0, 0, 1, 0]
@@ -68,7 +65,7 @@ test "a suppressed link spends time on its hits alone" {
 }
 
 test "an idle link sends empty samples at once, even from its rings' oldest tick" {
-  masked = suppressed([0, 0, 0])
+  masked = suppressed(Part { ..part, rate: 1 }, [[0, 0, 0]])
   var link = link_of(masked, 6)
   link.send(masked, 5, Span { start: 0, end: 6 }, (_, row) => { expect row == [0; 6] })
   expect link.now == 5 and link.samples_sent == 0

@@ -1,19 +1,14 @@
+import ./helpers { problem, suppressed }
+
 const parts = [
   Part { name: "pix-1", links: 3, channels: 2, bits: 8, rate: 9, before: 0, after: 0 },
   Part { name: "cal", links: 1, channels: 1, bits: 8, rate: 9, before: 0, after: 0 },
 ]
 
-fn with_levels(part: Part, links: [List<Occupancy>]) -> Part {
-  Part {
-    ..part,
-    hits: List.filled_by(links.size, link => Hits.new(7, part.name, link, links[link])),
-  }
-}
-
 test "a later line overrides an earlier one, and other parts are left alone" {
   text = "\u{feff}pix-1/0 9 # a comment\r\n\npix-1 1.5\rpix-1/1-2\t4\npix-1/2/1-1 100\n"
-  expect parse(text, parts, 7)
-    == [with_levels(parts[0], [[15_000, 15_000], [40_000, 40_000], [40_000, 1_000_000]]), parts[1]]
+  pix = suppressed(parts[0], [[15_000, 15_000], [40_000, 40_000], [40_000, 1_000_000]], seed: 7)
+  expect parse(text, parts, 7) == [pix, parts[1]]
 }
 
 test parse_percentage {
@@ -34,29 +29,29 @@ test parse_percentage {
   "99999999999999999999" => none
 }
 
-fn problem(text: Str) -> Text {
-  _ = parse(text, parts, 7) catch e { return "{e.line_number else 0}: {e.reason}" }
-  "none"
-}
+fn parse_levels(text: Str) -> List<Part> { parse(text, parts, seed: 7) }
 
 test "a mistake is reported with its line" {
-  expect problem("\n{each("cal", "cal 1 2")}") == "2: expected: channels percentage"
-  expect problem("cal 1\npix 1") == "2: there's no part called pix"
-  expect problem("{each("cal/", "/0", "cal//0", "cal/0/0/0")} 1")
+  expect problem(parse_levels, "\n{each("cal", "cal 1 2")}") == "2: expected: channels percentage"
+  expect problem(parse_levels, "cal 1\npix 1") == "2: there's no part called pix"
+  expect problem(parse_levels, "{each("cal/", "/0", "cal//0", "cal/0/0/0")} 1")
     == "1: channels are part, part/links or part/links/channels"
-  expect problem("pix-1/{each("x", "-1", "1-", "0-1-2", "+1", "0,1")} 1")
+  expect problem(parse_levels, "pix-1/{each("x", "-1", "1-", "0-1-2", "+1", "0,1")} 1")
     == "1: links are a number or a range, such as 3 or 8-9"
-  expect problem("pix-1/0/x 1") == "1: channels are a number or a range, such as 3 or 8-9"
-  expect problem("pix-1/2-1 1") == "1: the range 2-1 runs backward"
-  expect problem("pix-1/1-3 1") == "1: pix-1 has no link 3, since its last is 2"
-  expect problem("pix-1/2/2 1") == "1: pix-1 has no channel 2, since its last is 1"
-  expect problem("cal 101") == "1: a percentage is from 0 to 100, with up to four decimals"
+  expect problem(parse_levels, "pix-1/0/x 1")
+    == "1: channels are a number or a range, such as 3 or 8-9"
+  expect problem(parse_levels, "pix-1/2-1 1") == "1: the range 2-1 runs backward"
+  expect problem(parse_levels, "pix-1/1-3 1") == "1: pix-1 has no link 3, since its last is 2"
+  expect problem(parse_levels, "pix-1/2/2 1") == "1: pix-1 has no channel 2, since its last is 1"
+  expect problem(parse_levels, "cal 101")
+    == "1: a percentage is from 0 to 100, with up to four decimals"
 }
 
 test "a file needs a line, and has to cover each part that it names" {
-  expect problem(each("", "# nothing\n")) == "0: it has no lines"
-  expect problem("pix-1/2/0 1\npix-1/0 1\npix-1/1/0 0") == "0: no line covers pix-1/1/1"
-  expect problem("pix-1/0-2/0 1\npix-1/0-2/1 0") == "none"
+  expect problem(parse_levels, each("", "# nothing\n")) == "0: it has no lines"
+  expect problem(parse_levels, "pix-1/2/0 1\npix-1/0 1\npix-1/1/0 0")
+    == "0: no line covers pix-1/1/1"
+  expect problem(parse_levels, "pix-1/0-2/0 1\npix-1/0-2/1 0") == "none"
 }
 
 test "the first channel that's left out is the first in the detector" {
@@ -70,5 +65,5 @@ test "the first channel that's left out is the first in the detector" {
 test "a damaged file is read or refused, and never panics" (position: u16, byte: u8) {
   var bytes = copy "pix-1 1.5\npix-1/0-1 4\npix-1/2/0-1 100 # noisy\ncal/0/0 0.0001\n".bytes
   bytes[Int(position) % bytes.size] = byte
-  _ = problem(bytes.utf8_lossy())
+  _ = problem(parse_levels, bytes.utf8_lossy())
 }

@@ -1,3 +1,5 @@
+import ./helpers { problem }
+
 const beam = Beam { collisions: 20_000, spacing: 4.0, latency: 100, jitter: 20, seed: 1 }
 
 fn generate(whole: Beam) -> List<Trigger> { Supply.random(whole).into_all() }
@@ -94,17 +96,14 @@ test "a file's triggers are put in the order of their decisions" {
   expect parse("9 20\n# a tie\n3 20\n10 12\n", 2).map(trigger => trigger.collision) == [10, 9, 3]
 }
 
-fn problem(text: Str) -> Text {
-  _ = parse(text, 2) catch e { return "{e.line_number else 0}: {e.reason}" }
-  "none"
-}
+fn parse_times(text: Str) -> List<Trigger> { parse(text, min_delay: 2) }
 
 test "a mistake is reported with its line" {
   range = "must be a whole number from 0 to 1,000,000,000,000,000,000"
-  expect problem("") == "0: it has no triggers"
-  expect problem("1 3\n1") == "2: expected: collision decision"
-  expect problem("1 3 5") == "1: expected: collision decision"
-  expect problem("-1 3") == "1: collision {range}"
-  expect problem("1 1000000000000000001") == "1: decision {range}"
-  expect problem("5 6") == "1: the decision comes before tick 7, when its window ends"
+  expect problem(parse_times, "") == "0: it has no triggers"
+  expect problem(parse_times, "1 3\n1") == "2: expected: collision decision"
+  expect problem(parse_times, "1 3 5") == "1: expected: collision decision"
+  expect problem(parse_times, "-1 3") == "1: collision {range}"
+  expect problem(parse_times, "1 1000000000000000001") == "1: decision {range}"
+  expect problem(parse_times, "5 6") == "1: the decision comes before tick 7, when its window ends"
 }
