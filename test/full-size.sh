@@ -2,11 +2,7 @@
 # Runs the built program, $PROGRAM, on thousands of channels, and checks the commands against each
 # other from their output alone.
 set -eu
-
-same() { [ "$1" = "$2" ] || { echo "$3: got '$1', but expected '$2'"; exit 1; }; }
-
-# Prints a word from the nth line that starts with this depth, without commas.
-cell() { awk -v depth="$2" -v n="$3" -v word="$4" '$1 == depth && ++seen == n { print $word }' "$1" | tr -d ,; }
+. "$(dirname "$0")/helpers.sh"
 
 # Every collision is a checked event or a refusal that names a buffer.
 "$PROGRAM" sweep 208 256 > sweep

@@ -1,8 +1,7 @@
 #!/bin/sh
 # Times the built program, $PROGRAM, on long suppressed windows that its links lack room for.
 set -eu
-
-same() { [ "$1" = "$2" ] || { echo "$3: got '$1', but expected '$2'"; exit 1; }; }
+. "$(dirname "$0")/helpers.sh"
 
 # Runs a command on the files tpc and levels, and fails if it takes over half a minute.
 quickly() {

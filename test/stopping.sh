@@ -1,8 +1,7 @@
 #!/bin/sh
 # Runs the built program, $PROGRAM, with --misses on thousands of channels.
 set -eu
-
-same() { [ "$1" = "$2" ] || { echo "$3: got '$1', but expected '$2'"; exit 1; }; }
+. "$(dirname "$0")/helpers.sh"
 
 # Neither the output nor the time depends on a limit that isn't reached. Drawing all of the largest
 # would take a minute and over 30 GB.

@@ -1,11 +1,7 @@
 #!/bin/sh
 # Does for runs with --occupancy what full-size.sh does for the others.
 set -eu
-
-same() { [ "$1" = "$2" ] || { echo "$3: got '$1', but expected '$2'"; exit 1; }; }
-
-# Prints a word from the nth line that starts with this depth, without commas.
-cell() { awk -v depth="$2" -v n="$3" -v word="$4" '$1 == depth && ++seen == n { print $word }' "$1" | tr -d ,; }
+. "$(dirname "$0")/helpers.sh"
 
 # With every part suppressed, a default sweep finds the same misses with and without samples.
 printf 'tracker 1.5\ncalorimeter 50\nendcap 60\nmuon 40\n' > levels
