@@ -29,7 +29,7 @@ pub fn run<E>(
   offered: [Trigger],
   visit: fn(Event) fails E,
 ) -> Traffic {
-  proved require gate.can_be_offered(parts, offered)
+  proved require triggers.can_be_offered(parts, offered)
 
   batch_size = (cells_per_batch / event.cell_count(parts)).clamp(1, events_per_batch)
   run_in_batches(parts, depth, offered, batch_size, visit)
@@ -42,7 +42,7 @@ fn run_in_batches<E>(
   batch_size: Int,
   visit: fn(Event) fails E,
 ) -> Traffic {
-  proved require gate.can_be_offered(parts, offered)
+  proved require triggers.can_be_offered(parts, offered)
 
   var decider = Gate.new(parts, depth), builder = Builder.new(parts, depth)
   var caches = hit_cache.for_parts(parts, depth), orders = List<Order>(), events = 0

@@ -13,7 +13,7 @@
 import ./detector { Part, Rate, Ticks, max_ticks }
 import ./hit_cache { HitCache }
 import ./hits { Hits }
-import ./triggers { Supply, Tick, Trigger }
+import ./triggers { Tick, Trigger }
 import ./windows { Accepted, Neighbors, Span }
 
 // The samples that each channel's ring holds.
@@ -455,16 +455,6 @@ spec fn Gate.bits_with(self, index: Int, queue: Int, order: Order) -> Int {
 }
 
 // The same terms for a trigger, for the claims about what's printed.
-
-// Whether the triggers are in the order of their decisions, and come after their windows are
-// stored.
-pub spec fn can_be_offered(parts: [Part], offered: [Trigger]) -> Bool {
-  every part in parts { triggers.are_in_turn(offered, part.after) }
-}
-
-pub spec fn can_be_supplied(parts: [Part], supply: Supply) -> Bool {
-  every part in parts { supply.is_in_turn(part.after) }
-}
 
 pub spec fn Gate.is_ready_for(self, offered: [Trigger]) -> Bool {
   triggers.are_in_turn(offered, @min_delay)

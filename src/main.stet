@@ -119,7 +119,7 @@ fn print_sweep(
   misses: Misses?,
   timing_only: Bool,
 ) {
-  proved require gate.can_be_supplied(parts, supply)
+  proved require triggers.can_be_supplied(parts, supply)
 
   random_jitter = supply.jitter()
   stopped = if misses is some(enough) {
@@ -143,8 +143,8 @@ fn warn(messages: [Text]) {
 data Handled { triggers: List<Trigger>, warnings: List<Text> }
 
 fn handled_at(parts: [Part], depth: Depth, take supply: Supply, misses: Misses?) -> Handled {
-  proved require gate.can_be_supplied(parts, supply)
-  claim gate.can_be_offered(parts, result.triggers)
+  proved require triggers.can_be_supplied(parts, supply)
+  claim triggers.can_be_offered(parts, result.triggers)
 
   enough = misses else return Handled { triggers: supply.into_all(), warnings: [] }
   stopped = sweep.run_until(parts, [depth], supply, enough, timing_only: true)
@@ -153,14 +153,14 @@ fn handled_at(parts: [Part], depth: Depth, take supply: Supply, misses: Misses?)
 }
 
 fn print_trace(parts: [Part], depth: Depth, handled: Handled) {
-  proved require gate.can_be_offered(parts, handled.triggers)
+  proved require triggers.can_be_offered(parts, handled.triggers)
 
   io.with_stdout(add => report.write_trace(parts, depth, handled.triggers, add))
   warn(handled.warnings)
 }
 
 fn print_events(parts: [Part], depth: Depth, handled: Handled) {
-  proved require gate.can_be_offered(parts, handled.triggers)
+  proved require triggers.can_be_offered(parts, handled.triggers)
 
   io.with_stdout(add => {
     add(report.events_header)

@@ -13,7 +13,7 @@ import ./triggers { Trigger }
 const trace_header = "collision,decision,verdict,buffer,sample\n"
 
 pub fn write_trace<E>(parts: [Part], depth: Depth, offered: [Trigger], add: fn([u8]) fails E) {
-  proved require gate.can_be_offered(parts, offered)
+  proved require triggers.can_be_offered(parts, offered)
 
   var decider = Gate.new(parts, depth), caches = hit_cache.for_parts(parts, depth)
   add(trace_header)

@@ -17,7 +17,7 @@ const triggers_per_round = 4096
 pub data Trial { depth: Depth, tally: Tally, traffic: Traffic? }
 
 pub fn run(parts: [Part], depths: [Depth], offered: [Trigger], timing_only: Bool) -> List<Trial> {
-  proved require gate.can_be_offered(parts, offered)
+  proved require triggers.can_be_offered(parts, offered)
 
   // Every depth is tried on the same collisions, and each is counted once.
   claim result.size == depths.size
@@ -36,7 +36,7 @@ pub fn run(parts: [Part], depths: [Depth], offered: [Trigger], timing_only: Bool
 }
 
 fn move_samples(parts: [Part], offered: [Trigger], edit trials: [Trial]) {
-  proved require gate.can_be_offered(parts, offered)
+  proved require triggers.can_be_offered(parts, offered)
   claim every index, trial in trials {
     trial.depth == (old trials)[index].depth and trial.tally == (old trials)[index].tally
   }
@@ -48,7 +48,7 @@ fn move_samples(parts: [Part], offered: [Trigger], edit trials: [Trial]) {
 }
 
 fn count_verdicts(parts: [Part], depth: Depth, offered: [Trigger]) -> Tally {
-  proved require gate.can_be_offered(parts, offered)
+  proved require triggers.can_be_offered(parts, offered)
   claim result.kept + result.missed == offered.size
   claim replay(parts, depth, offered)?.tally == result
 
@@ -77,12 +77,12 @@ pub fn run_until(
   timing_only: Bool,
   round_size: Size = triggers_per_round,
 ) -> Stopped {
-  proved require gate.can_be_supplied(parts, supply)
+  proved require triggers.can_be_supplied(parts, supply)
   spec count = result.handled.size
 
   // It handles the first triggers, and every depth has just what it would make of those alone.
   claim count <= old supply.size and (old supply).agrees_with(result.handled)
-  claim gate.can_be_offered(parts, result.handled) and result.trials.size == depths.size
+  claim triggers.can_be_offered(parts, result.handled) and result.trials.size == depths.size
   claim every index, trial in result.trials {
     trial.depth == depths[index]
       and replay(parts, trial.depth, result.handled)?.tally == trial.tally
@@ -96,7 +96,7 @@ pub fn run_until(
 
   var counters = depths.map(depth => Counter.new(parts, depth)), needed = 0
   while needed < supply.size and counters.any(counter => counter.tally.missed < enough) {
-    invariant supply.size == old supply.size and gate.can_be_supplied(parts, supply)
+    invariant supply.size == old supply.size and triggers.can_be_supplied(parts, supply)
     invariant supply.ready().size >= (old supply).ready().size
       and (old supply).agrees_with(supply.ready())
     invariant 0 <= needed <= supply.ready().size and counters.size == depths.size
@@ -162,7 +162,7 @@ fn Counter.add(edit self, parts: [Part], trigger: Trigger) {
 
 // Goes on from where it left off, until it has handled the triggers needed and has enough misses.
 fn Counter.advance(edit self, parts: [Part], offered: [Trigger], needed: Int, enough: Misses) {
-  proved require gate.can_be_offered(parts, offered), @is_within(parts, offered)
+  proved require triggers.can_be_offered(parts, offered), @is_within(parts, offered)
   proved require needed <= offered.size
   claim @decider.depth == old @decider.depth
   claim @is_within(parts, offered) and @tally.missed >= old @tally.missed

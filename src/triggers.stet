@@ -1,6 +1,6 @@
 // The triggers that a run has to answer, which are either drawn at random or read from a file.
 import random
-import ./detector { Ticks }
+import ./detector { Part, Ticks }
 import ./input
 
 const max_tick = 1_000_000_000_000_000_000
@@ -177,4 +177,14 @@ pub spec fn Supply.is_in_turn(self, min_delay: Int) -> Bool {
 // Whether these are the supply's first triggers, as far as it has them ready.
 pub spec fn Supply.agrees_with(self, first: [Trigger]) -> Bool {
   every index in 0..min(first.size, @settled) { first[index] == @known[index] }
+}
+
+// Whether the triggers are in the order of their decisions, and come after their windows are
+// stored.
+pub spec fn can_be_offered(parts: [Part], offered: [Trigger]) -> Bool {
+  every part in parts { are_in_turn(offered, part.after) }
+}
+
+pub spec fn can_be_supplied(parts: [Part], supply: Supply) -> Bool {
+  every part in parts { supply.is_in_turn(part.after) }
 }
