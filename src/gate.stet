@@ -16,6 +16,8 @@ import ./hits { Hits }
 import ./triggers { Tick, Trigger }
 import ./windows { Accepted, Neighbors, Span }
 
+part gate/terms, gate/lemmas, gate/for_lanes
+
 // The samples that each channel's ring holds.
 pub type Depth = Int where 1 <= it <= max_ticks
 
@@ -336,240 +338,4 @@ fn backlog_after(bits: Int, rate: Rate, ticks: Int, depth: Depth) -> Int {
 
   if ticks >= depth { return 0 }  // Multiplying a longer time could overflow.
   max(bits - ticks * rate, 0)
-}
-
-// The rest of this file defines the terms of the claims above, one sample at a time.
-
-spec fn Gate.backlog(self, index: Int, queue: Int) -> Int {
-  if @parts[index].is_suppressed() { @link_backlogs[index][queue] } else { @backlogs[index] }
-}
-
-// What one of a part's queues still has to send as a tick begins.
-spec fn Gate.queued_bits(self, index: Int, queue: Int, now: Int) -> Int {
-  max(@backlog(index, queue) - (now - @clock) * @parts[index].rate, 0)
-}
-
-spec fn Gate.fragment(self, index: Int, order: Order) -> Span {
-  windows.unshared(@parts[index], order.trigger.collision, order.neighbors)
-}
-
-spec fn Gate.is_overwritten(self, tick: Int, now: Int) -> Bool { tick + @depth <= now }
-
-// Whether a sample of the fragment would still be waiting when its ring came round to it.
-spec fn Gate.is_late(self, index: Int, queue: Int, order: Order, tick: Int, channel: Int) -> Bool {
-  part = @parts[index]
-  now = order.trigger.decision
-
-  // These have to leave first: the samples ahead of it, and itself unless it's empty.
-  samples = part.sent_in_rows(queue, @fragment(index, order).start, tick)
-    + part.sent_in_row(queue, tick, channel + 1)
-  @queued_bits(index, queue, now) + samples * part.sample_bits() > (tick + @depth - now) * part.rate
-}
-
-spec fn Gate.is_never_late(self, index: Int, queue: Int, order: Order, channel: Int) -> Bool {
-  span = @fragment(index, order)
-  every tick in span.start..span.end { not @is_late(index, queue, order, tick, channel) }
-}
-
-spec fn Gate.has_window(self, index: Int, order: Order) -> Bool {
-  not @is_overwritten(order.trigger.collision - @parts[index].before, order.trigger.decision)
-}
-
-spec fn Gate.has_room(self, index: Int, queue: Int, order: Order) -> Bool {
-  every channel in 0..@parts[index].channels { @is_never_late(index, queue, order, channel) }
-}
-
-spec fn Gate.can_deliver(self, index: Int, order: Order) -> Bool {
-  @has_window(index, order)
-    and every queue in 0..@parts[index].queue_count() { @has_room(index, queue, order) }
-}
-
-spec fn Gate.is_true(self, fault: Fault, order: Order) -> Bool {
-  if fault.part >= @parts.size { return false }
-  part = @parts[fault.part]
-  span = @fragment(fault.part, order)
-  queue = fault.link else 0
-  fault.channel < part.channels
-    and queue < part.queue_count()
-    and (fault.link is not none) == (part.is_suppressed() and fault.cause is :no_room)
-    and windows.is_in_window(part, order.trigger.collision, fault.tick)
-    and match fault.cause {
-      :overwritten => fault.channel == 0 and @is_overwritten(fault.tick, order.trigger.decision)
-      :no_room => @has_window(fault.part, order)
-        and span.start <= fault.tick < span.end
-        and (every channel in fault.channel..part.channels {
-          @is_late(fault.part, queue, order, fault.tick, channel)
-        })
-        and (every channel in 0..fault.channel {
-          @is_never_late(fault.part, queue, order, channel)
-        })
-        and (not part.is_suppressed() or every tick in span.start..fault.tick {
-          not @is_late(fault.part, queue, order, tick, fault.channel)
-        })
-    }
-}
-
-// Whether some fault covers each of the part's links that can't deliver the order.
-spec fn Gate.names_each_link(self, faults: [Fault], index: Int, order: Order) -> Bool {
-  every queue in 0..@parts[index].queue_count() {
-    (@has_window(index, order) and @has_room(index, queue, order))
-      or any fault in faults { fault.covers(index, queue) }
-  }
-}
-
-// Whether the faults are in the detector's order, and no two cover the same link.
-spec fn are_in_order(faults: [Fault]) -> Bool {
-  every at in 1..faults.size { faults[at - 1].is_before(faults[at]) }
-}
-
-spec fn Fault.covers(self, index: Int, link: Int) -> Bool {
-  @part == index and (@link else link) == link
-}
-
-spec fn Fault.is_before(self, other: Fault) -> Bool {
-  @part < other.part
-    or (@part == other.part and @link is some(low) and other.link is some(high) and low < high)
-}
-
-// Whether this gate is `before`, with the order's fragment added to every link's queue.
-spec fn Gate.has_pinned(self, before: Gate, order: Order) -> Bool {
-  now = order.trigger.decision
-  @parts == before.parts
-    and @depth == before.depth
-    and @clock == now
-    and (every collision: Tick {
-      @accepted.has(collision)
-        == (before.accepted.has(collision) or collision == order.trigger.collision)
-    })
-    and every index, part in @parts {
-      every queue in 0..part.queue_count() {
-        @backlog(index, queue) == before.bits_with(index, queue, order)
-      }
-    }
-}
-
-spec fn Gate.bits_with(self, index: Int, queue: Int, order: Order) -> Int {
-  span = @fragment(index, order)
-  @queued_bits(index, queue, order.trigger.decision)
-    + @parts[index].bits_in_rows(queue, span.start, span.end)
-}
-
-// The same terms for a trigger, for the claims about what's printed.
-
-pub spec fn Gate.is_ready_for(self, offered: [Trigger]) -> Bool {
-  triggers.are_in_turn(offered, @min_delay)
-    and every trigger in offered { trigger.decision >= @clock }
-}
-
-spec fn Gate.order_for(self, trigger: Trigger) -> Order {
-  Order { trigger, neighbors: @accepted.neighbors(trigger.collision) }
-}
-
-pub spec fn Gate.can_accept(self, trigger: Trigger) -> Bool {
-  every index in 0..@parts.size { @can_deliver(index, @order_for(trigger)) }
-}
-
-pub spec fn Gate.is_true_of(self, fault: Fault, trigger: Trigger) -> Bool {
-  @is_true(fault, @order_for(trigger))
-}
-
-// The terms below are for the proofs about the links, which have to keep in step with the gate.
-
-// When a link will have sent all that's pinned, in the times that one bit takes.
-pub spec fn Gate.busy_until(self, index: Int, link: Int) -> Int {
-  require 0 <= index < @parts.size, 0 <= link < @parts[index].links
-
-  @clock * @parts[index].rate + @backlog(index, @parts[index].queue_of(link))
-}
-
-// Whether the window of any accepted trigger has this tick.
-pub spec fn Gate.has_asked_for(self, part: Part, tick: Int) -> Bool {
-  any other: Tick {
-    @accepted.has(other) and windows.is_in_window(part, other, tick)
-  }
-}
-
-pub spec fn Gate.is_idle(self) -> Bool {
-  (every collision: Tick { not @accepted.has(collision) }) and every index, part in @parts {
-    every link in 0..part.links { @busy_until(index, link) == 0 }
-  }
-}
-
-// Whether this gate is what `before` became by accepting the order.
-pub spec fn Gate.follows(self, before: Gate, order: Order) -> Bool {
-  opaque
-  before.is_in_turn(order.trigger)
-    and order.neighbors == before.accepted.neighbors(order.trigger.collision)
-    and (every index in 0..before.parts.size { before.can_deliver(index, order) })
-    and @has_pinned(before, order)
-}
-
-// Whether the gates are those before and after each of the orders.
-pub spec fn is_history(gates: [Gate], orders: [Order]) -> Bool {
-  gates.size == orders.size + 1
-    and every index, order in orders { gates[index + 1].follows(gates[index], order) }
-}
-
-// What a link can count on when it's given an order.
-pub proof fn order_is_sound(before: Gate, order: Order, after: Gate, index: Size, link: Size) {
-  require after.follows(before, order), index < before.parts.size, link < before.parts[index].links
-
-  spec part = before.parts[index]
-  spec now = order.trigger.decision
-  spec window = windows.window(part, order.trigger.collision)
-  spec fragment = windows.unshared(part, order.trigger.collision, order.neighbors)
-  spec begins = max(before.busy_until(index, link), now * part.rate)
-  claim after.parts == before.parts and after.depth == before.depth
-  claim before.clock <= now and after.clock == now
-
-  // The whole window is in the rings, and each new row can leave while it's still there.
-  claim now - before.depth < window.start and window.end <= now + 1
-  claim after.busy_until(index, link)
-    == begins + part.bits_in_rows(link, fragment.start, fragment.end)
-  claim every tick in fragment.start..fragment.end {
-    begins + part.bits_in_rows(link, fragment.start, tick + 1) <= (tick + before.depth) * part.rate
-  } by {
-    prove before.is_never_late(index, part.queue_of(link), order, part.channels - 1)
-  }
-
-  // The fragment is just what no earlier order has asked for.
-  claim every tick: Int {
-    (fragment.start <= tick < fragment.end)
-      == (window.start <= tick < window.end and not before.has_asked_for(part, tick))
-  }
-
-  claim every tick: Int {
-    after.has_asked_for(part, tick)
-      == (before.has_asked_for(part, tick) or window.start <= tick < window.end)
-  }
-}
-
-// If the fragment's last sample is on time, the whole queue is gone within a turn of the rings.
-proof fn fragment_fits(gate: Gate, index: Size, queue: Size, order: Order) {
-  require index < gate.parts.size, queue < gate.parts[index].queue_count()
-  require gate.is_in_turn(order.trigger), gate.can_deliver(index, order)
-  claim 0 <= gate.bits_with(index, queue, order) <= gate.depth * gate.parts[index].rate
-
-  span = gate.fragment(index, order)
-  if span.start < span.end {
-    prove gate.is_never_late(index, queue, order, gate.parts[index].channels - 1)
-    prove not gate.is_late(index, queue, order, span.end - 1, gate.parts[index].channels - 1)
-  }
-}
-
-// If a tick's samples fit in the spare bits up to some channel, and that one doesn't, then it and
-// those above it are just the ones that don't.
-proof fn late_from(own: Hits, tick: Int, hit_bits: Int, spare_bits: Int, first: Int) {
-  require hit_bits > 0, first == 0 or own.in_row(tick, first) * hit_bits <= spare_bits
-  require first == own.channels() or own.in_row(tick, first + 1) * hit_bits > spare_bits
-  claim every channel in 0..own.channels() {
-    (own.in_row(tick, channel + 1) * hit_bits > spare_bits) == (channel >= first)
-  } by {
-    // A lower channel has no more hits to wait for, and a higher one no fewer.
-    if channel < first {
-      hits.more_channels_have_more_hits(own, tick, channel + 1, first)
-    } else {
-      hits.more_channels_have_more_hits(own, tick, first + 1, channel + 1)
-    }
-  }
 }
