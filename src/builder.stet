@@ -5,8 +5,7 @@
 import ./detector { Part }
 import ./event { Event, PartLink }
 import ./feed { Feed }
-import ./gate { Depth, Gate, Order }
-import ./hit_cache
+import ./gate { Depth, Gate, GateState, Order }
 import ./lane { Lane, has_blocks }
 import ./signal { Source }
 import ./slots
@@ -45,29 +44,29 @@ fn run_in_batches<E>(
   proved require triggers.can_be_offered(parts, offered)
 
   var decider = Gate.new(parts, depth), builder = Builder.new(parts, depth)
-  var caches = hit_cache.for_parts(parts, depth), orders = List<Order>(), events = 0
+  var orders = List<Order>(), events = 0
 
-  // For the proofs: the gate as the batch began and after each order, and the collisions so far.
-  spec var gates: List<Gate> = [decider]
+  // For the proofs: the state as the batch began and after each order, and the collisions so far.
+  spec var states: List<GateState> = [decider.state]
   spec var accepted = List<Tick>()
   spec var visited = List<Tick>()
   for index, trigger in offered {
-    invariant gate.is_history(gates, orders) and identical(gates[orders.size], decider)
+    invariant gate.is_history(states, orders) and identical(states[orders.size], decider.state)
 
     // The lanes are a batch behind the gate.
-    invariant gates[0].parts == parts and builder.is_in_step(gates[0])
-    invariant decider.is_ready_for(offered[index..]) and hit_cache.are_for(caches, decider.parts)
+    invariant states[0].parts == parts and builder.is_in_step(states[0])
+    invariant decider.state.is_ready_for(offered[index..])
     invariant accepted == visited + orders.map(order => order.trigger.collision)
     invariant events == visited.size and (index < offered.size or orders.is_empty())
 
-    if decider.decide(trigger, edit caches) is :accepted(order) {
+    if decider.decide(trigger) is :accepted(order) {
       orders.push(order)
-      spec gates = gates + [decider]
+      spec states = states + [decider.state]
       spec accepted = accepted + [trigger.collision]
     }
 
     if orders.size < batch_size and index + 1 < offered.size { continue }
-    builder.build(parts, orders, proof_only(gates))
+    builder.build(parts, orders, proof_only(states))
     spec earlier = visited
     for number, built in builder.events {
       invariant visited == earlier + orders[..number].map(order => order.trigger.collision)
@@ -78,7 +77,7 @@ fn run_in_batches<E>(
     }
 
     orders.clear()
-    spec gates = [decider]
+    spec states = [decider.state]
   }
 
   // Each accepted trigger has had one event, in the same order, whatever the size of a batch.
@@ -105,9 +104,9 @@ inline fn hand_over<E>(parts: [Part], built: Event, visit: fn(Event) fails E) {
 type Builder { lanes: List<Lane>, events: List<Event> }
 
 fn Builder.new(parts: [Part], depth: Depth) -> Builder {
-  claim every decider: Gate {
-    if decider.is_idle() and decider.parts == parts and decider.depth == depth {
-      result.is_in_step(decider)
+  claim every state: GateState {
+    if state.is_idle() and state.parts == parts and state.depth == depth {
+      result.is_in_step(state)
     }
   }
 
@@ -132,16 +131,16 @@ fn Builder.new(parts: [Part], depth: Depth) -> Builder {
 }
 
 // Replaces the events with one for each order, and reuses their memory.
-fn Builder.build(edit self, parts: [Part], orders: [Order], gates: ProofOnly<List<Gate>>) {
-  proved require gate.is_history(gates, orders), @is_in_step(gates[0]), gates[0].parts == parts
+fn Builder.build(edit self, parts: [Part], orders: [Order], states: ProofOnly<List<GateState>>) {
+  proved require gate.is_history(states, orders), @is_in_step(states[0]), states[0].parts == parts
   proved require has_every_link(@lanes, parts)
-  claim @is_in_step(gates[orders.size]) and has_every_link(@lanes, parts)
+  claim @is_in_step(states[orders.size]) and has_every_link(@lanes, parts)
   claim @events.size == orders.size
   claim every index, built in @events {
     built.collision == orders[index].trigger.collision and built.has_exact_window(parts)
   }
 
-  @lanes.parallel_each((_, edit lane) => lane.read_out(parts[lane.part], orders, gates))
+  @lanes.parallel_each((_, edit lane) => lane.read_out(parts[lane.part], orders, states))
 
   @events.truncate(orders.size)
   @events.grow_to(orders.size, Event { collision: 0, cells: [] })
@@ -185,6 +184,6 @@ spec fn are_lanes_of(lanes: [Lane], parts: [Part], links: [PartLink]) -> Bool {
   }
 }
 
-spec fn Builder.is_in_step(self, decider: Gate) -> Bool {
-  every lane in @lanes { lane.is_in_step(decider) }
+spec fn Builder.is_in_step(self, state: GateState) -> Bool {
+  every lane in @lanes { lane.is_in_step(state) }
 }

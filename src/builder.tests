@@ -80,9 +80,8 @@ test "a window that's longer than the rings gives no events" {
 fn build_one(are_crossed: Bool) -> List<Event> {
   parts = [Part { ..single, links: 2 }]
   var decider = Gate.new(parts, 30), builder = Builder.new(parts, 30)
-  var caches = hit_cache.for_parts(parts, 30)
   trigger = Trigger { collision: 10, decision: 12 }
-  :accepted(order) = decider.decide(trigger, edit caches) else return []
+  :accepted(order) = decider.decide(trigger) else return []
   if are_crossed { builder.lanes.swap(0, 1) }
   builder.build(parts, [order], proof_only([]))
   builder.events

@@ -16,7 +16,7 @@ import ./hits { Hits }
 import ./triggers { Tick, Trigger }
 import ./windows { Accepted, Neighbors, Span }
 
-part gate/terms, gate/lemmas, gate/for_lanes
+part gate/state, gate/terms, gate/lemmas, gate/for_lanes
 
 // The samples that each channel's ring holds.
 pub type Depth = Int where 1 <= it <= max_ticks
@@ -40,94 +40,68 @@ pub data Order { trigger: Trigger, neighbors: Neighbors }
 // part lacks room, it has one for each link that does.
 pub type Verdict = accepted(Order) | refused(List<Fault>)
 
-pub type Gate {
-  pub readonly parts: List<Part>,
-  pub readonly depth: Depth,
-  pub readonly min_delay: Ticks,
-  accepted: Accepted,
-  pub readonly clock: Tick,  // when the last accepted trigger was decided
-  backlogs: List<Int>,  // for each part, the pinned bits that each of its links had to send then
-  link_backlogs: List<List<Int>>,  // a suppressed part has these instead, one for each link
-}
-  claim @backlogs.size == @parts.size and @link_backlogs.size == @parts.size
-  claim every index, part in @parts { @link_backlogs[index].size == part.hits.size }
-  claim every part in @parts { part.after <= @min_delay }
-  // No link ever owes more than it can send in one turn of the rings.
-  claim every index, part in @parts { 0 <= @backlogs[index] <= @depth * part.rate }
-  claim every index, part in @parts {
-    every bits in @link_backlogs[index] { 0 <= bits <= @depth * part.rate }
-  }
+// The caches only save time. They're apart from the state, since a refusal changes them too.
+pub type Gate { pub readonly state: GateState, caches: List<HitCache> }
+  claim @caches.size == @state.parts.size
+  claim every index, part in @state.parts { @caches[index].hits == part.hits }
 
 pub fn Gate.new(parts: [Part], depth: Depth) -> Gate {
-  claim every collision: Tick { not result.accepted.has(collision) }
-  claim result.parts == parts and result.depth == depth and result.backlogs.all(bits => bits == 0)
-  claim result.is_idle() and result.clock == 0
-  claim any part in parts { result.min_delay == part.after }
-
-  Gate {
-    parts,
-    depth,
-    min_delay: detector.min_delay(parts),
-    accepted: Accepted.new(),
-    clock: 0,
-    backlogs: List.filled(parts.size, 0),
-    link_backlogs: parts.map(part => List.filled(part.hits.size, 0)),
+  var caches = List<HitCache>()
+  for index, slots in hit_cache.slot_counts(parts, depth) {
+    caches.push(HitCache.new(parts[index].hits, slots))
   }
+
+  Gate { state: GateState.new(parts, depth), caches }
 }
 
-// Triggers have to come in the order of their decisions, and after their windows are stored.
-pub fn Gate.is_in_turn(self, trigger: Trigger) -> Bool {
-  trigger.decision >= @clock and trigger.decision >= trigger.collision + @min_delay
-}
-
-// The caches only save time. They're apart from the gate, since a refusal changes them too.
-pub fn Gate.decide(edit self, trigger: Trigger, edit caches: [HitCache]) -> Verdict {
-  proved require @is_in_turn(trigger), hit_cache.are_for(caches, @parts)
-  require @is_in_turn(trigger)
-  spec request = Order { trigger, neighbors: (old self).accepted.neighbors(trigger.collision) }
+pub fn Gate.decide(edit self, trigger: Trigger) -> Verdict {
+  proved require @state.is_in_turn(trigger)
+  require @state.is_in_turn(trigger)
+  spec before = old @state
+  spec request = Order { trigger, neighbors: before.accepted.neighbors(trigger.collision) }
 
   // A trigger is accepted exactly when every channel can deliver its whole window.
   claim (result is :accepted(_))
-    == every index in 0..@parts.size { (old self).can_deliver(index, request) }
+    == every index in 0..before.parts.size { before.can_deliver(index, request) }
 
-  // Either every part pins it, or nothing changes.
+  // Either every part pins it, or nothing changes that decides a verdict.
   claim match result {
-    :accepted(given) => given == request and @has_pinned(old self, request)
-    :refused(_) => identical(self, old self)
+    :accepted(given) => given == request and @state.has_pinned(before, request)
+    :refused(_) => identical(@state, before)
   }
 
-  claim if result is :accepted(given) { @follows(old self, given) }
+  claim if result is :accepted(given) { @state.follows(before, given) }
 
-  claim @parts == old @parts and @min_delay == old @min_delay and @clock <= trigger.decision
-  claim hit_cache.are_for(caches, @parts)
+  claim @state.parts == before.parts and @state.min_delay == before.min_delay
+  claim @state.clock <= trigger.decision
 
   // A refusal names a buffer, and all that it says is true.
   claim if result is :refused(named) {
-    named.size > 0 and every fault in named { (old self).is_true(fault, request) }
+    named.size > 0 and every fault in named { before.is_true(fault, request) }
   }
 
   // It names every link that's at fault, once each and in the detector's order.
   claim if result is :refused(named) {
     are_in_order(named)
-      and every index in 0..@parts.size { (old self).names_each_link(named, index, request) }
+      and every index in 0..before.parts.size { before.names_each_link(named, index, request) }
   }
 
-  order = Order { trigger, neighbors: @accepted.neighbors(trigger.collision) }
+  order = Order { trigger, neighbors: @state.accepted.neighbors(trigger.collision) }
   var faults = List<Fault>()
-  for index in 0..@parts.size {
-    invariant are_in_order(faults) and hit_cache.are_for(caches, @parts)
-    invariant every fault in faults { fault.part < index and @is_true(fault, order) }
-    invariant every done in 0..index { @names_each_link(faults, done, order) }
+  for index in 0..@state.parts.size {
+    invariant are_in_order(faults)
+    invariant every fault in faults { fault.part < index and @state.is_true(fault, order) }
+    invariant every done in 0..index { @state.names_each_link(faults, done, order) }
 
-    @add_faults(index, order, edit caches[index], edit faults)
+    @state.add_faults(index, order, edit @caches[index], edit faults)
   }
 
   if not faults.is_empty() { return :refused(faults) }
-  @pin(order)
+  @state.pin(order)
   :accepted(order)
 }
 
-fn Gate.add_faults(
+fn GateState.add_faults(
   self,
   index: Size,
   order: Order,
@@ -168,7 +142,7 @@ fn Gate.add_faults(
 }
 
 // Finds where a part that sends every sample lacks room.
-fn Gate.find_part_fault(self, index: Size, order: Order) -> Fault? {
+fn GateState.find_part_fault(self, index: Size, order: Order) -> Fault? {
   require index < @parts.size, @is_in_turn(order.trigger)
   proved require not @parts[index].is_suppressed(), @has_window(index, order)
   claim (result is none) == @has_room(index, 0, order)
@@ -205,7 +179,13 @@ fn Gate.find_part_fault(self, index: Size, order: Order) -> Fault? {
 
 // Finds where a link of a suppressed part lacks room. Any tick can have the most hits, so it tries
 // them all, or until channel 0 is late.
-fn Gate.find_link_fault(self, index: Size, link: Size, order: Order, cache: HitCache) -> Fault? {
+fn GateState.find_link_fault(
+  self,
+  index: Size,
+  link: Size,
+  order: Order,
+  cache: HitCache,
+) -> Fault? {
   require index < @parts.size, link < @parts[index].hits.size, @is_in_turn(order.trigger)
   proved require @has_window(index, order), cache.hits == @parts[index].hits
   claim (result is none) == @has_room(index, link, order)
@@ -262,80 +242,4 @@ fn Gate.find_link_fault(self, index: Size, link: Size, order: Order, cache: HitC
   }
 
   found
-}
-
-fn Gate.pin(edit self, order: Order) {
-  require @is_in_turn(order.trigger)
-  proved require every index in 0..@parts.size { @can_deliver(index, order) }
-  claim @has_pinned(old self, order)
-
-  now = order.trigger.decision
-  spec before = self
-  prove every index, part in @parts {
-    every queue in 0..part.queue_count() {
-      0 <= before.bits_with(index, queue, order) <= @depth * part.rate
-    }
-  } by {
-    fragment_fits(before, index, queue, order)
-  }
-
-  for index, part in @parts {
-    invariant @backlogs.size == @parts.size and @link_backlogs.size == @parts.size
-    invariant every i in 0..@parts.size {
-      @backlogs[i]
-        == if i < index and not @parts[i].is_suppressed() {
-          before.bits_with(i, 0, order)
-        } else {
-          before.backlogs[i]
-        }
-    }
-
-    invariant every i in 0..@parts.size {
-      @link_backlogs[i].size == @parts[i].hits.size and every link, bits in @link_backlogs[i] {
-        bits
-          == if i < index {
-            before.bits_with(i, link, order)
-          } else {
-            before.link_backlogs[i][link]
-          }
-      }
-    }
-
-    span = windows.unshared(part, order.trigger.collision, order.neighbors)
-    if part.is_suppressed() {
-      pin_hits(part, span, now - @clock, @depth, edit @link_backlogs[index])
-    } else {
-      backlog = backlog_after(@backlogs[index], part.rate, now - @clock, @depth)
-      @backlogs[index] = backlog + span.size() * part.row_bits()
-    }
-  }
-
-  @clock = now
-  @accepted.add(order.trigger.collision)
-}
-
-// Lets each link of a suppressed part send for some ticks, and then adds a fragment's hits to its
-// backlog.
-fn pin_hits(part: Part, fragment: Span, ticks: Int, depth: Depth, edit backlogs: [Int]) {
-  proved require backlogs.size == part.links, ticks >= 0
-  proved require every bits in backlogs { 0 <= bits <= depth * part.rate }
-  claim every link, bits in backlogs {
-    bits
-      == max((old backlogs)[link] - ticks * part.rate, 0)
-        + part.bits_in_rows(link, fragment.start, fragment.end)
-  }
-
-  for link, edit bits in backlogs {
-    added = part.count_sent(link, fragment.start, fragment.end) * part.sample_bits()
-    bits = backlog_after(bits, part.rate, ticks, depth) + added
-  }
-}
-
-// What's left of a link's backlog once it has been sending for some ticks.
-fn backlog_after(bits: Int, rate: Rate, ticks: Int, depth: Depth) -> Int {
-  proved require 0 <= bits <= depth * rate, ticks >= 0
-  claim result == max(bits - ticks * rate, 0)
-
-  if ticks >= depth { return 0 }  // Multiplying a longer time could overflow.
-  max(bits - ticks * rate, 0)
 }

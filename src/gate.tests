@@ -8,11 +8,14 @@ const slow = Part { name: "slow", links: 1, channels: 4, bits: 8, rate: 8, befor
 // A link that's never behind, but needs five ticks of history.
 const long = Part { name: "long", links: 1, channels: 1, bits: 1, rate: 99, before: 5, after: 0 }
 
+// Lets hit_cache.tests see the caches that a gate is given.
+pub fn new_caches(parts: [Part], depth: Depth) -> List<HitCache> { Gate.new(parts, depth).caches }
+
 // Returns each trigger's faults, which are none if it's accepted.
 fn faults(parts: [Part], depth: Depth, times: [(Tick, Tick)]) -> List<List<Fault>> {
-  var gate = Gate.new(parts, depth), caches = hit_cache.for_parts(parts, depth)
+  var gate = Gate.new(parts, depth)
   times.map(((collision, decision)) => {
-    match gate.decide(Trigger { collision, decision }, edit caches) {
+    match gate.decide(Trigger { collision, decision }) {
       :accepted(_) => List<Fault>()
       :refused(found) => found
     }

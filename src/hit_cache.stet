@@ -28,12 +28,12 @@ pub type HitCache {
     }
   }
 
-// Returns an empty cache for each part.
-pub fn for_parts(parts: [Part], depth: Depth) -> List<HitCache> {
-  claim are_for(result, parts)
+// Returns the size of each part's cache.
+pub fn slot_counts(parts: [Part], depth: Depth) -> List<Size> {
+  claim result.size == parts.size and every slots in result { slots > 0 }
 
   bytes_per_tick = parts.sum(part => if part.is_suppressed() { 8 + 4 * part.links } else { 0 })
-  parts.map(part => HitCache.new(part.hits, slot_count(part, depth, bytes_per_tick)))
+  parts.map(part => slot_count(part, depth, bytes_per_tick))
 }
 
 // Returns a power of two. No tick is asked for once the rings have overwritten it.
@@ -46,7 +46,7 @@ fn slot_count(part: Part, depth: Depth, bytes_per_tick: Int) -> Size {
   slots
 }
 
-fn HitCache.new(hits: [Hits], slots: Size) -> HitCache {
+pub fn HitCache.new(hits: [Hits], slots: Size) -> HitCache {
   proved require slots > 0
 
   counts = List.filled(hits.size, List.filled(slots, u32(0)))
@@ -80,8 +80,3 @@ pub inline fn HitCache.count(self, link: Size, tick: Int) -> Int {
 }
 
 inline fn HitCache.slot_of(self, tick: Int) -> Size { tick & (@ticks.size - 1) }
-
-pub spec fn are_for(caches: [HitCache], parts: [Part]) -> Bool {
-  opaque
-  caches.size == parts.size and every index, part in parts { caches[index].hits == part.hits }
-}

@@ -28,5 +28,5 @@ test "a cache's size goes by its windows, within the depth and the limit on them
 }
 
 fn slots_in(parts: [Part], depth: Depth) -> List<Int> {
-  for_parts(parts, depth).map(cache => cache.ticks.size)
+  gate.new_caches(parts, depth).map(cache => cache.ticks.size)
 }

@@ -3,7 +3,7 @@
 import ./detector { Part }
 import ./event
 import ./feed { Feed }
-import ./gate { Depth, Gate, Order }
+import ./gate { Depth, GateState, Order }
 import ./inbox { Inbox }
 import ./link { Link }
 import ./slots
@@ -24,11 +24,11 @@ pub fn Lane.new(index: Size, own: Feed, depth: Depth) -> Lane {
 }
 
 // Replaces the blocks with one for each order.
-pub fn Lane.read_out(edit self, part: Part, orders: [Order], gates: ProofOnly<List<Gate>>) {
-  proved require gate.is_history(gates, orders),
-    @is_in_step(gates[0]),
-    part == gates[0].parts[@part]
-  claim @is_in_step(gates[orders.size]) and @part == old @part and @link.is_wired_like(old @link)
+pub fn Lane.read_out(edit self, part: Part, orders: [Order], states: ProofOnly<List<GateState>>) {
+  proved require gate.is_history(states, orders),
+    @is_in_step(states[0]),
+    part == states[0].parts[@part]
+  claim @is_in_step(states[orders.size]) and @part == old @part and @link.is_wired_like(old @link)
 
   // Each order's block has this link's rows of its window.
   claim has_blocks(@blocks, @link.feed(part), orders)
@@ -36,13 +36,13 @@ pub fn Lane.read_out(edit self, part: Part, orders: [Order], gates: ProofOnly<Li
   @blocks.clear()
   for index, order in orders {
     // Each order takes the lane from one gate's state to the next.
-    invariant @is_in_step(gates[index]) and part == gates[index].parts[@part]
+    invariant @is_in_step(states[index]) and part == states[index].parts[@part]
 
     // And it adds its own block, after those of the orders before it.
     invariant has_blocks(@blocks, @link.feed(part), orders[..index])
 
-    proof gate.order_is_sound(gates[index], order, gates[index + 1], @part, @link.number)
-    @fetch(part, order, proof_only(gates[index]), proof_only(gates[index + 1]))
+    proof gate.order_is_sound(states[index], order, states[index + 1], @part, @link.number)
+    @fetch(part, order, proof_only(states[index]), proof_only(states[index + 1]))
     window = windows.window(part, order.trigger.collision)
     proof inbox.rows_are_true(@inbox, @link.feed(part), window.start, window.end)
     proof block_is_added(@blocks, @link.feed(part), orders[..index], order)
@@ -55,8 +55,8 @@ fn Lane.fetch(
   edit self,
   part: Part,
   order: Order,
-  before: ProofOnly<Gate>,
-  after: ProofOnly<Gate>,
+  before: ProofOnly<GateState>,
+  after: ProofOnly<GateState>,
 ) {
   proved require after.follows(before, order), @is_in_step(before), part == before.parts[@part]
   claim @is_in_step(after)
@@ -102,22 +102,20 @@ fn transfer(edit link: Link, edit inbox: Inbox, part: Part, now: Tick, fragment:
 }
 
 // Whether the lane has sent just what the gate has accepted, and took the time that it reckoned.
-pub spec fn Lane.is_in_step(self, decider: Gate) -> Bool {
-  if @part >= decider.parts.size { return false }
-  part = decider.parts[@part]
-  @link.serves(part, decider.depth)
-    and @link.busy_until() == decider.busy_until(@part, @link.number)
-    and @link.has_waited_until(decider.clock)
+pub spec fn Lane.is_in_step(self, state: GateState) -> Bool {
+  if @part >= state.parts.size { return false }
+  part = state.parts[@part]
+  @link.serves(part, state.depth)
+    and @link.busy_until() == state.busy_until(@part, @link.number)
+    and @link.has_waited_until(state.clock)
     and @inbox.row_size == feed.row_size(part)
-    and @inbox.depth() == decider.depth
+    and @inbox.depth() == state.depth
     and @inbox.is_true_to(@link.feed(part))
     and (every tick: Int {
-      if @inbox.holds(tick) { tick <= decider.clock }
+      if @inbox.holds(tick) { tick <= state.clock }
     })
     and every tick: Int {
-      if tick + decider.depth > decider.clock {
-        @inbox.holds(tick) == decider.has_asked_for(part, tick)
-      }
+      if tick + state.depth > state.clock { @inbox.holds(tick) == state.has_asked_for(part, tick) }
     }
 }
 

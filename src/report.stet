@@ -4,7 +4,6 @@ import ./detector { Part, Ticks }
 import ./event { Event }
 import ./feed
 import ./gate { Depth, Fault, Gate, Verdict }
-import ./hit_cache { HitCache }
 import ./noise
 import ./sweep { Misses, Stopped, Trial }
 import ./tally { Blame }
@@ -15,32 +14,31 @@ const trace_header = "collision,decision,verdict,buffer,sample\n"
 pub fn write_trace<E>(parts: [Part], depth: Depth, offered: [Trigger], add: fn([u8]) fails E) {
   proved require triggers.can_be_offered(parts, offered)
 
-  var decider = Gate.new(parts, depth), caches = hit_cache.for_parts(parts, depth)
+  var decider = Gate.new(parts, depth)
   add(trace_header)
   for index, trigger in offered {
-    invariant decider.is_ready_for(offered[index..]) and hit_cache.are_for(caches, decider.parts)
+    invariant decider.state.is_ready_for(offered[index..])
 
-    add(trace_trigger(edit decider, trigger, edit caches))
+    add(trace_trigger(edit decider, trigger))
   }
 }
 
 // Decides a trigger, and returns its line of the trace.
-fn trace_trigger(edit decider: Gate, trigger: Trigger, edit caches: [HitCache]) -> Text {
-  proved require decider.is_in_turn(trigger), hit_cache.are_for(caches, decider.parts)
-  claim hit_cache.are_for(caches, decider.parts)
-  claim decider.min_delay == old decider.min_delay and decider.clock <= trigger.decision
-  claim if (old decider).can_accept(trigger) {
+fn trace_trigger(edit decider: Gate, trigger: Trigger) -> Text {
+  proved require decider.state.is_in_turn(trigger)
+  spec before = old decider.state
+  claim decider.state.min_delay == before.min_delay and decider.state.clock <= trigger.decision
+  claim if before.can_accept(trigger) {
     result == "{trigger.collision},{trigger.decision},accepted,,\n"
   } else {
     // The cause, the buffer and the sample that are printed are those of a real fault.
     any fault: Fault {
-      (old decider).is_true_of(fault, trigger)
-        and is_refusal(result, (old decider).parts, trigger, fault)
+      before.is_true_of(fault, trigger) and is_refusal(result, before.parts, trigger, fault)
     }
   }
 
-  verdict = decider.decide(trigger, edit caches)
-  trace_line(decider.parts, trigger, verdict)
+  verdict = decider.decide(trigger)
+  trace_line(decider.state.parts, trigger, verdict)
 }
 
 spec fn is_refusal(line: Str, parts: [Part], trigger: Trigger, fault: Fault) -> Bool {

@@ -3,7 +3,6 @@ import parallel
 import ./builder { Traffic }
 import ./detector { Part, Ticks }
 import ./gate { Depth, Gate }
-import ./hit_cache { HitCache }
 import ./tally { Tally }
 import ./triggers { Supply, Trigger }
 
@@ -101,7 +100,8 @@ pub fn run_until(
       and (old supply).agrees_with(supply.ready())
     invariant 0 <= needed <= supply.ready().size and counters.size == depths.size
     invariant every index, counter in counters {
-      counter.decider.depth == depths[index] and counter.is_within(parts, supply.ready()[..needed])
+      counter.decider.state.depth == depths[index]
+        and counter.is_within(parts, supply.ready()[..needed])
     }
 
     invariant needed == 0
@@ -130,55 +130,58 @@ pub fn run_until(
 fn into_trials(take counters: List<Counter>) -> List<Trial> {
   claim result.size == (old counters).size
   claim every index, trial in result {
-    trial.depth == (old counters)[index].decider.depth
+    trial.depth == (old counters)[index].decider.state.depth
       and trial.tally == (old counters)[index].tally
   }
 
   var trials = List<Trial>()
   for counter in take counters {
-    trials.push(Trial { depth: counter.decider.depth, tally: take counter.tally, traffic: none })
+    trials.push(Trial {
+      depth: counter.decider.state.depth,
+      tally: take counter.tally,
+      traffic: none,
+    })
   }
 
   trials
 }
 
 // One depth, partway through the triggers.
-type Counter { decider: Gate, caches: List<HitCache>, tally: Tally }
-  claim hit_cache.are_for(@caches, @decider.parts)
+type Counter { decider: Gate, tally: Tally }
 
 fn Counter.new(parts: [Part], depth: Depth) -> Counter {
-  caches = hit_cache.for_parts(parts, depth)
-  Counter { decider: Gate.new(parts, depth), caches, tally: Tally.new(parts) }
+  Counter { decider: Gate.new(parts, depth), tally: Tally.new(parts) }
 }
 
 fn Counter.handled(self) -> Int { @tally.kept + @tally.missed }
 
 fn Counter.add(edit self, parts: [Part], trigger: Trigger) {
-  proved require @decider.is_in_turn(trigger)
+  proved require @decider.state.is_in_turn(trigger)
   claim identical((old self).after(parts, trigger), some(self))
 
-  @tally.add(parts, trigger.collision, @decider.decide(trigger, edit @caches))
+  @tally.add(parts, trigger.collision, @decider.decide(trigger))
 }
 
 // Goes on from where it left off, until it has handled the triggers needed and has enough misses.
 fn Counter.advance(edit self, parts: [Part], offered: [Trigger], needed: Int, enough: Misses) {
   proved require triggers.can_be_offered(parts, offered), @is_within(parts, offered)
   proved require needed <= offered.size
-  claim @decider.depth == old @decider.depth
+  claim @decider.state.depth == old @decider.state.depth
   claim @is_within(parts, offered) and @tally.missed >= old @tally.missed
   claim @handled() >= needed and (@tally.missed >= enough or @handled() == offered.size)
 
   // It goes no further than it has to.
   claim @handled() <= max(needed, (old self).handled())
     or (old @tally.missed < enough
-      and is_short(parts, @decider.depth, offered[..@handled() - 1], enough))
+      and is_short(parts, @decider.state.depth, offered[..@handled() - 1], enough))
 
   for index in @handled()..offered.size {
     invariant @handled() == index and @is_within(parts, offered)
-    invariant @decider.depth == old @decider.depth and @tally.missed >= old @tally.missed
+    invariant @decider.state.depth == old @decider.state.depth
+      and @tally.missed >= old @tally.missed
     invariant index <= max(needed, (old self).handled())
       or (old @tally.missed < enough
-        and is_short(parts, @decider.depth, offered[..index - 1], enough))
+        and is_short(parts, @decider.state.depth, offered[..index - 1], enough))
 
     if index >= needed and @tally.missed >= enough { return }
     @add(parts, offered[index])
@@ -201,16 +204,16 @@ spec fn is_short(parts: [Part], depth: Depth, offered: [Trigger], enough: Int) -
 spec fn Counter.is_within(self, parts: [Part], offered: [Trigger]) -> Bool {
   count = @tally.kept + @tally.missed
   0 <= count <= offered.size
-    and identical(replay(parts, @decider.depth, offered[..count]), some(self))
-    and @decider.clock <= (if count == 0 { 0 } else { offered[count - 1].decision })
-    and any part in parts { @decider.min_delay == part.after }
+    and identical(replay(parts, @decider.state.depth, offered[..count]), some(self))
+    and @decider.state.clock <= (if count == 0 { 0 } else { offered[count - 1].decision })
+    and any part in parts { @decider.state.min_delay == part.after }
 }
 
 fn first_counter(parts: [Part], depth: Depth) -> Counter? { Counter.new(parts, depth) }
 
 fn Counter.after(self, parts: [Part], trigger: Trigger) -> Counter? {
-  if not @decider.is_in_turn(trigger) { return none }
+  if not @decider.state.is_in_turn(trigger) { return none }
   var next = copy self
-  next.tally.add(parts, trigger.collision, next.decider.decide(trigger, edit next.caches))
+  next.tally.add(parts, trigger.collision, next.decider.decide(trigger))
   next
 }

@@ -2,27 +2,27 @@
 part of gate
 
 // When a link will have sent all that's pinned, in the times that one bit takes.
-pub spec fn Gate.busy_until(self, index: Int, link: Int) -> Int {
+pub spec fn GateState.busy_until(self, index: Int, link: Int) -> Int {
   require 0 <= index < @parts.size, 0 <= link < @parts[index].links
 
   @clock * @parts[index].rate + @backlog(index, @parts[index].queue_of(link))
 }
 
 // Whether the window of any accepted trigger has this tick.
-pub spec fn Gate.has_asked_for(self, part: Part, tick: Int) -> Bool {
+pub spec fn GateState.has_asked_for(self, part: Part, tick: Int) -> Bool {
   any other: Tick {
     @accepted.has(other) and windows.is_in_window(part, other, tick)
   }
 }
 
-pub spec fn Gate.is_idle(self) -> Bool {
+pub spec fn GateState.is_idle(self) -> Bool {
   (every collision: Tick { not @accepted.has(collision) }) and every index, part in @parts {
     every link in 0..part.links { @busy_until(index, link) == 0 }
   }
 }
 
-// Whether this gate is what `before` became by accepting the order.
-pub spec fn Gate.follows(self, before: Gate, order: Order) -> Bool {
+// Whether this state is what `before` became by accepting the order.
+pub spec fn GateState.follows(self, before: GateState, order: Order) -> Bool {
   opaque
   before.is_in_turn(order.trigger)
     and order.neighbors == before.accepted.neighbors(order.trigger.collision)
@@ -30,14 +30,20 @@ pub spec fn Gate.follows(self, before: Gate, order: Order) -> Bool {
     and @has_pinned(before, order)
 }
 
-// Whether the gates are those before and after each of the orders.
-pub spec fn is_history(gates: [Gate], orders: [Order]) -> Bool {
-  gates.size == orders.size + 1
-    and every index, order in orders { gates[index + 1].follows(gates[index], order) }
+// Whether the states are those before and after each of the orders.
+pub spec fn is_history(states: [GateState], orders: [Order]) -> Bool {
+  states.size == orders.size + 1
+    and every index, order in orders { states[index + 1].follows(states[index], order) }
 }
 
 // What a link can count on when it's given an order.
-pub proof fn order_is_sound(before: Gate, order: Order, after: Gate, index: Size, link: Size) {
+pub proof fn order_is_sound(
+  before: GateState,
+  order: Order,
+  after: GateState,
+  index: Size,
+  link: Size,
+) {
   require after.follows(before, order), index < before.parts.size, link < before.parts[index].links
 
   spec part = before.parts[index]

@@ -2,15 +2,15 @@
 part of gate
 
 // If the fragment's last sample is on time, the whole queue is gone within a turn of the rings.
-proof fn fragment_fits(gate: Gate, index: Size, queue: Size, order: Order) {
-  require index < gate.parts.size, queue < gate.parts[index].queue_count()
-  require gate.is_in_turn(order.trigger), gate.can_deliver(index, order)
-  claim 0 <= gate.bits_with(index, queue, order) <= gate.depth * gate.parts[index].rate
+proof fn fragment_fits(state: GateState, index: Size, queue: Size, order: Order) {
+  require index < state.parts.size, queue < state.parts[index].queue_count()
+  require state.is_in_turn(order.trigger), state.can_deliver(index, order)
+  claim 0 <= state.bits_with(index, queue, order) <= state.depth * state.parts[index].rate
 
-  span = gate.fragment(index, order)
+  span = state.fragment(index, order)
   if span.start < span.end {
-    prove gate.is_never_late(index, queue, order, gate.parts[index].channels - 1)
-    prove not gate.is_late(index, queue, order, span.end - 1, gate.parts[index].channels - 1)
+    prove state.is_never_late(index, queue, order, state.parts[index].channels - 1)
+    prove not state.is_late(index, queue, order, span.end - 1, state.parts[index].channels - 1)
   }
 }
 

@@ -1,23 +1,30 @@
 // Defines the terms of the gate's claims, one sample at a time.
 part of gate
 
-spec fn Gate.backlog(self, index: Int, queue: Int) -> Int {
+spec fn GateState.backlog(self, index: Int, queue: Int) -> Int {
   if @parts[index].is_suppressed() { @link_backlogs[index][queue] } else { @backlogs[index] }
 }
 
 // What one of a part's queues still has to send as a tick begins.
-spec fn Gate.queued_bits(self, index: Int, queue: Int, now: Int) -> Int {
+spec fn GateState.queued_bits(self, index: Int, queue: Int, now: Int) -> Int {
   max(@backlog(index, queue) - (now - @clock) * @parts[index].rate, 0)
 }
 
-spec fn Gate.fragment(self, index: Int, order: Order) -> Span {
+spec fn GateState.fragment(self, index: Int, order: Order) -> Span {
   windows.unshared(@parts[index], order.trigger.collision, order.neighbors)
 }
 
-spec fn Gate.is_overwritten(self, tick: Int, now: Int) -> Bool { tick + @depth <= now }
+spec fn GateState.is_overwritten(self, tick: Int, now: Int) -> Bool { tick + @depth <= now }
 
 // Whether a sample of the fragment would still be waiting when its ring came round to it.
-spec fn Gate.is_late(self, index: Int, queue: Int, order: Order, tick: Int, channel: Int) -> Bool {
+spec fn GateState.is_late(
+  self,
+  index: Int,
+  queue: Int,
+  order: Order,
+  tick: Int,
+  channel: Int,
+) -> Bool {
   part = @parts[index]
   now = order.trigger.decision
 
@@ -27,25 +34,25 @@ spec fn Gate.is_late(self, index: Int, queue: Int, order: Order, tick: Int, chan
   @queued_bits(index, queue, now) + samples * part.sample_bits() > (tick + @depth - now) * part.rate
 }
 
-spec fn Gate.is_never_late(self, index: Int, queue: Int, order: Order, channel: Int) -> Bool {
+spec fn GateState.is_never_late(self, index: Int, queue: Int, order: Order, channel: Int) -> Bool {
   span = @fragment(index, order)
   every tick in span.start..span.end { not @is_late(index, queue, order, tick, channel) }
 }
 
-spec fn Gate.has_window(self, index: Int, order: Order) -> Bool {
+spec fn GateState.has_window(self, index: Int, order: Order) -> Bool {
   not @is_overwritten(order.trigger.collision - @parts[index].before, order.trigger.decision)
 }
 
-spec fn Gate.has_room(self, index: Int, queue: Int, order: Order) -> Bool {
+spec fn GateState.has_room(self, index: Int, queue: Int, order: Order) -> Bool {
   every channel in 0..@parts[index].channels { @is_never_late(index, queue, order, channel) }
 }
 
-spec fn Gate.can_deliver(self, index: Int, order: Order) -> Bool {
+spec fn GateState.can_deliver(self, index: Int, order: Order) -> Bool {
   @has_window(index, order)
     and every queue in 0..@parts[index].queue_count() { @has_room(index, queue, order) }
 }
 
-spec fn Gate.is_true(self, fault: Fault, order: Order) -> Bool {
+spec fn GateState.is_true(self, fault: Fault, order: Order) -> Bool {
   if fault.part >= @parts.size { return false }
   part = @parts[fault.part]
   span = @fragment(fault.part, order)
@@ -71,7 +78,7 @@ spec fn Gate.is_true(self, fault: Fault, order: Order) -> Bool {
 }
 
 // Whether some fault covers each of the part's links that can't deliver the order.
-spec fn Gate.names_each_link(self, faults: [Fault], index: Int, order: Order) -> Bool {
+spec fn GateState.names_each_link(self, faults: [Fault], index: Int, order: Order) -> Bool {
   every queue in 0..@parts[index].queue_count() {
     (@has_window(index, order) and @has_room(index, queue, order))
       or any fault in faults { fault.covers(index, queue) }
@@ -92,8 +99,8 @@ spec fn Fault.is_before(self, other: Fault) -> Bool {
     or (@part == other.part and @link is some(low) and other.link is some(high) and low < high)
 }
 
-// Whether this gate is `before`, with the order's fragment added to every link's queue.
-spec fn Gate.has_pinned(self, before: Gate, order: Order) -> Bool {
+// Whether this state is `before`, with the order's fragment added to every link's queue.
+spec fn GateState.has_pinned(self, before: GateState, order: Order) -> Bool {
   now = order.trigger.decision
   @parts == before.parts
     and @depth == before.depth
@@ -109,7 +116,7 @@ spec fn Gate.has_pinned(self, before: Gate, order: Order) -> Bool {
     }
 }
 
-spec fn Gate.bits_with(self, index: Int, queue: Int, order: Order) -> Int {
+spec fn GateState.bits_with(self, index: Int, queue: Int, order: Order) -> Int {
   span = @fragment(index, order)
   @queued_bits(index, queue, order.trigger.decision)
     + @parts[index].bits_in_rows(queue, span.start, span.end)
@@ -117,19 +124,19 @@ spec fn Gate.bits_with(self, index: Int, queue: Int, order: Order) -> Int {
 
 // The same terms for a trigger, for the claims about what's printed.
 
-pub spec fn Gate.is_ready_for(self, offered: [Trigger]) -> Bool {
+pub spec fn GateState.is_ready_for(self, offered: [Trigger]) -> Bool {
   triggers.are_in_turn(offered, @min_delay)
     and every trigger in offered { trigger.decision >= @clock }
 }
 
-spec fn Gate.order_for(self, trigger: Trigger) -> Order {
+spec fn GateState.order_for(self, trigger: Trigger) -> Order {
   Order { trigger, neighbors: @accepted.neighbors(trigger.collision) }
 }
 
-pub spec fn Gate.can_accept(self, trigger: Trigger) -> Bool {
+pub spec fn GateState.can_accept(self, trigger: Trigger) -> Bool {
   every index in 0..@parts.size { @can_deliver(index, @order_for(trigger)) }
 }
 
-pub spec fn Gate.is_true_of(self, fault: Fault, trigger: Trigger) -> Bool {
+pub spec fn GateState.is_true_of(self, fault: Fault, trigger: Trigger) -> Bool {
   @is_true(fault, @order_for(trigger))
 }
