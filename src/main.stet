@@ -8,8 +8,8 @@ import ./gate { Depth }
 import ./input
 import ./occupancy
 import ./report
-import ./sweep { Misses, Stopped }
-import ./triggers { Supply, Trigger }
+import ./sweep { Misses, Run }
+import ./triggers { Supply }
 
 // Simulates a detector's sample rings, and finds the collisions that full buffers make it miss.
 data Options {
@@ -112,73 +112,51 @@ fn read_triggers(options: Options, min_delay: Ticks) -> Supply {
   Supply.random(beam)
 }
 
-fn print_sweep(
-  parts: [Part],
-  depths: [Depth],
-  take supply: Supply,
-  misses: Misses?,
-  timing_only: Bool,
-) {
+// Finds the triggers that a command handles, and for a sweep, what each depth makes of them.
+fn run_to_end(parts: [Part], command: Command, take supply: Supply, misses: Misses?) -> Run {
   proved require triggers.can_be_supplied(parts, supply)
+  claim triggers.can_be_offered(parts, result.handled)
 
-  random_jitter = supply.jitter()
-  stopped = if misses is some(enough) {
-    sweep.run_until(parts, depths, supply, enough, timing_only)
-  } else {
-    handled = supply.into_all()
-    trials = sweep.run(parts, depths, handled, timing_only)
-    Stopped { handled, trials }
+  match command {
+    :sweep(depths, how) => sweep.run(parts, depths, supply, misses, how.timing_only)
+
+    // These two decide their triggers as they print, and count no misses. So a sweep of their depth
+    // first finds where --misses stops them, which keeps all three commands to one proved rule.
+    // Without that option they take every trigger, and no depth needs trying.
+    :trace(depth) | :events(depth) => {
+      depths: List<Depth> = if misses is none { [] } else { [depth] }
+      sweep.run(parts, depths, supply, misses, timing_only: true)
+    }
   }
+}
 
-  io.with_stdout(add => add(report.sweep_text(parts, stopped.trials, stopped.handled.size)))
-  if random_jitter is some(jitter) { warn(report.too_short_warnings(stopped, jitter)) }
-  if misses is some(enough) { warn(report.ran_out_warnings(stopped, enough)) }
+fn print_output(parts: [Part], command: Command, ended: Run) {
+  proved require triggers.can_be_offered(parts, ended.handled)
+
+  io.with_stdout(add => match command {
+    :sweep(_, _) => add(report.sweep_text(parts, ended.trials, ended.handled.size))
+    :trace(depth) => report.write_trace(parts, depth, ended.handled, add)
+    :events(depth) => {
+      add(report.events_header)
+      _ = builder.run(parts, depth, ended.handled, event => report.write_event(parts, event, add))
+    }
+  })
 }
 
 fn warn(messages: [Text]) {
   for message in messages { io.print_error("readout: warning: {message}") }
 }
 
-// The triggers that a run at one depth handles before it stops, and what it has to warn of.
-data Handled { triggers: List<Trigger>, warnings: List<Text> }
-
-fn handled_at(parts: [Part], depth: Depth, take supply: Supply, misses: Misses?) -> Handled {
-  proved require triggers.can_be_supplied(parts, supply)
-  claim triggers.can_be_offered(parts, result.triggers)
-
-  enough = misses else return Handled { triggers: supply.into_all(), warnings: [] }
-  stopped = sweep.run_until(parts, [depth], supply, enough, timing_only: true)
-  warnings = report.ran_out_warnings(stopped, enough)
-  Handled { triggers: take stopped.handled, warnings }
-}
-
-fn print_trace(parts: [Part], depth: Depth, handled: Handled) {
-  proved require triggers.can_be_offered(parts, handled.triggers)
-
-  io.with_stdout(add => report.write_trace(parts, depth, handled.triggers, add))
-  warn(handled.warnings)
-}
-
-fn print_events(parts: [Part], depth: Depth, handled: Handled) {
-  proved require triggers.can_be_offered(parts, handled.triggers)
-
-  io.with_stdout(add => {
-    add(report.events_header)
-    _ = builder.run(parts, depth, handled.triggers, event => report.write_event(parts, event, add))
-  })
-
-  warn(handled.warnings)
-}
-
 fn run(options: Options) {
   parts = read_detector(options)
   supply = read_triggers(options, detector.min_delay(parts))
-  misses = options.misses
-  match options.command {
-    :sweep(depths, how) => print_sweep(parts, depths, supply, misses, how.timing_only)
-    :trace(depth) => print_trace(parts, depth, handled_at(parts, depth, supply, misses))
-    :events(depth) => print_events(parts, depth, handled_at(parts, depth, supply, misses))
-  }
+  jitter = supply.jitter()
+  ended = run_to_end(parts, options.command, supply, options.misses)
+  print_output(parts, options.command, ended)
+
+  is_sweep = options.command is :sweep(_, _)
+  if is_sweep and jitter is some(ticks) { warn(report.too_short_warnings(ended, ticks)) }
+  if options.misses is some(enough) { warn(report.ran_out_warnings(ended, enough)) }
 }
 
 fn report_error(exit_code: u8, message: Str) -> u8 {

@@ -5,7 +5,7 @@ import ./event { Event }
 import ./feed
 import ./gate { Depth, Fault, Gate, Verdict }
 import ./noise
-import ./sweep { Misses, Stopped, Trial }
+import ./sweep { Misses, Run, Trial }
 import ./tally { Blame }
 import ./triggers { Trigger }
 
@@ -187,15 +187,15 @@ fn traffic_table(trials: [Trial]) -> Text {
   "\n" + unicode.format_table(rows, [:right, :right, :right, :right])
 }
 
-pub fn too_short_warnings(stopped: Stopped, jitter: Ticks) -> List<Text> {
-  stopped.trials
+pub fn too_short_warnings(run: Run, jitter: Ticks) -> List<Text> {
+  run.trials
     .map(trial => trial.depth)
-    .filter(depth => stopped.is_too_short_for(depth, jitter))
+    .filter(depth => run.is_too_short_for(depth, jitter))
     .map(depth => "the run is too short for depth {depth}, so its fraction may be too low")
 }
 
-pub fn ran_out_warnings(stopped: Stopped, enough: Misses) -> List<Text> {
-  stopped.trials.filter_map(trial => {
+pub fn ran_out_warnings(run: Run, enough: Misses) -> List<Text> {
+  run.trials.filter_map(trial => {
     if trial.tally.missed >= enough { return none }
     "the triggers ran out before depth {trial.depth} had enough misses"
   })

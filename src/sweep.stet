@@ -15,23 +15,41 @@ const triggers_per_round = 4096
 // There's no traffic if only the timing was simulated.
 pub data Trial { depth: Depth, tally: Tally, traffic: Traffic? }
 
-pub fn run(parts: [Part], depths: [Depth], offered: [Trigger], timing_only: Bool) -> List<Trial> {
-  proved require triggers.can_be_offered(parts, offered)
+// The triggers that a run handled, and what each depth made of them.
+pub data Run { handled: List<Trigger>, trials: List<Trial> }
 
-  // Every depth is tried on the same collisions, and each is counted once.
-  claim result.size == depths.size
-  claim every index, trial in result {
-    trial.depth == depths[index]
-      and trial.tally == count_verdicts(parts, depths[index], offered)
-      and trial.tally.kept + trial.tally.missed == offered.size
+// Whether a run of random triggers may have ended while it was still starting up, which is when it
+// misses too few: its links start idle, and its first decisions are mostly the quick ones.
+pub fn Run.is_too_short_for(self, depth: Depth, jitter: Ticks) -> Bool {
+  last = @handled.last() else panic("a run handles at least one trigger")
+  last.decision < 100 * (depth + jitter)
+}
+
+// Ends with the trigger that gives the last depth enough misses, if those are asked for, or else
+// when the triggers run out.
+pub fn run(
+  parts: [Part],
+  depths: [Depth],
+  take supply: Supply,
+  enough: Misses?,
+  timing_only: Bool,
+  round_size: Size = triggers_per_round,
+) -> Run {
+  proved require triggers.can_be_supplied(parts, supply)
+  claim result.is_true_to(parts, depths, old supply)
+  claim match enough {
+    some(wanted) => result.stops_on_time(parts, depths, old supply.size, wanted)
+    none => result.handled.size == old supply.size
   }
 
-  var trials = parallel.map(depths, depth => {
-    Trial { depth, tally: count_verdicts(parts, depth, offered), traffic: none }
-  })
+  var counted = if enough is some(misses) {
+    count_until(parts, depths, supply, misses, round_size)
+  } else {
+    count_all(parts, depths, supply.into_all())
+  }
 
-  if not timing_only { move_samples(parts, offered, edit trials) }
-  trials
+  if not timing_only { move_samples(parts, counted.handled, edit counted.trials) }
+  counted
 }
 
 fn move_samples(parts: [Part], offered: [Trigger], edit trials: [Trial]) {
@@ -46,6 +64,17 @@ fn move_samples(parts: [Part], offered: [Trigger], edit trials: [Trial]) {
   }
 }
 
+// No depth has to wait for another, so each core has just one gate in memory at a time.
+fn count_all(parts: [Part], depths: [Depth], take handled: List<Trigger>) -> Run {
+  proved require triggers.can_be_offered(parts, handled)
+
+  trials = parallel.map(depths, depth => {
+    Trial { depth, tally: count_verdicts(parts, depth, handled), traffic: none }
+  })
+
+  Run { handled, trials }
+}
+
 fn count_verdicts(parts: [Part], depth: Depth, offered: [Trigger]) -> Tally {
   proved require triggers.can_be_offered(parts, offered)
   claim result.kept + result.missed == offered.size
@@ -57,41 +86,18 @@ fn count_verdicts(parts: [Part], depth: Depth, offered: [Trigger]) -> Tally {
   take counter.tally
 }
 
-// The triggers that a sweep handled before it stopped, and what each depth made of them.
-pub data Stopped { handled: List<Trigger>, trials: List<Trial> }
-
-// Whether a run of random triggers may have ended while it was still starting up, which is when it
-// misses too few: its links start idle, and its first decisions are mostly the quick ones.
-pub fn Stopped.is_too_short_for(self, depth: Depth, jitter: Ticks) -> Bool {
-  last = @handled.last() else panic("a run handles at least one trigger")
-  last.decision < 100 * (depth + jitter)
-}
-
-// Stops with the trigger that gives the last depth enough misses, or when the triggers run out.
-pub fn run_until(
+// The depths go through the triggers together, a round at a time, so that they can all stop with
+// the same one.
+fn count_until(
   parts: [Part],
   depths: [Depth],
   take supply: Supply,
   enough: Misses,
-  timing_only: Bool,
-  round_size: Size = triggers_per_round,
-) -> Stopped {
+  round_size: Size,
+) -> Run {
   proved require triggers.can_be_supplied(parts, supply)
-  spec count = result.handled.size
-
-  // It handles the first triggers, and every depth has just what it would make of those alone.
-  claim count <= old supply.size and (old supply).agrees_with(result.handled)
-  claim triggers.can_be_offered(parts, result.handled) and result.trials.size == depths.size
-  claim every index, trial in result.trials {
-    trial.depth == depths[index]
-      and replay(parts, trial.depth, result.handled)?.tally == trial.tally
-      and trial.tally.kept + trial.tally.missed == count
-  }
-
-  // No depth has too few misses unless the triggers ran out, and one did before the last trigger.
-  claim count == old supply.size or every trial in result.trials { trial.tally.missed >= enough }
-  claim count == 0
-    or any depth in depths { is_short(parts, depth, result.handled[..count - 1], enough) }
+  claim result.is_true_to(parts, depths, old supply)
+  claim result.stops_on_time(parts, depths, old supply.size, enough)
 
   var counters = depths.map(depth => Counter.new(parts, depth)), needed = 0
   while needed < supply.size and counters.any(counter => counter.tally.missed < enough) {
@@ -121,9 +127,7 @@ pub fn run_until(
   prove handled[..needed] == handled
   prove every counter in counters { counter.handled() == needed }
 
-  var trials = into_trials(counters)
-  if not timing_only { move_samples(parts, handled, edit trials) }
-  Stopped { handled, trials }
+  Run { handled, trials: into_trials(counters) }
 }
 
 // Frees the gates, so that the builder has their memory.
@@ -189,6 +193,29 @@ fn Counter.advance(edit self, parts: [Part], offered: [Trigger], needed: Int, en
 }
 
 // The rest of this file defines the terms of the claims above.
+
+// Whether it handled the supply's first triggers, and every depth has counted each of them once and
+// has just what it would make of those alone.
+spec fn Run.is_true_to(self, parts: [Part], depths: [Depth], supply: Supply) -> Bool {
+  @handled.size <= supply.size
+    and supply.agrees_with(@handled)
+    and triggers.can_be_offered(parts, @handled)
+    and @trials.size == depths.size
+    and every index, trial in @trials {
+      trial.depth == depths[index]
+        and replay(parts, trial.depth, @handled)?.tally == trial.tally
+        and trial.tally.kept + trial.tally.missed == @handled.size
+    }
+}
+
+// Whether no depth has too few misses unless the triggers ran out, and one did before the last
+// trigger.
+spec fn Run.stops_on_time(self, parts: [Part], depths: [Depth], limit: Int, enough: Int) -> Bool {
+  count = @handled.size
+  (count == limit or every trial in @trials { trial.tally.missed >= enough })
+    and (count == 0
+      or any depth in depths { is_short(parts, depth, @handled[..count - 1], enough) })
+}
 
 // What a depth makes of some triggers if it takes them one by one, and never stops.
 spec fn replay(parts: [Part], depth: Depth, offered: [Trigger]) -> Counter? {

@@ -22,7 +22,8 @@ test "each depth's counts and blame are the model's" (seed: Int) {
 
 fn check_trials(world: model.World) {
   depths: List<Depth> = [world.depth + 5, world.depth]
-  trials = run(world.parts, depths, world.triggers, timing_only: false)
+  supply = Supply.listed(world.triggers)
+  trials = run(world.parts, depths, supply, enough: none, timing_only: false).trials
   expect trials.map(trial => trial.depth) == depths
   for trial in trials {
     outcomes = model.run(model.World { ..world, depth: trial.depth }).outcomes
@@ -50,11 +51,12 @@ test "a sweep stops where the model's last depth has enough" (seed: Int, pick: u
   for world in model.worlds(seed) {
     depths: List<Depth> = [world.depth + 2, world.depth + 5, world.depth]
     handled = world.until_enough(depths.map(depth => Int(depth)), enough).triggers
-    trials = run(world.parts, depths, handled, timing_only: false)
+    trials =
+      run(world.parts, depths, Supply.listed(handled), enough: none, timing_only: false).trials
     for round_size in [1, 3, 100] {
       supply = Supply.listed(world.triggers)
-      expect run_until(world.parts, depths, supply, enough, timing_only: false, round_size)
-        == Stopped { handled, trials }
+      expect run(world.parts, depths, supply, enough, timing_only: false, round_size)
+        == Run { handled, trials }
     }
   }
 }
@@ -64,8 +66,8 @@ test "a random run stops with the same trigger as if it had all been drawn" (see
   beam = Beam { collisions: 300, spacing: 6.0, latency: 1, jitter: 20, seed }
   whole = Supply.listed(Supply.random(beam).into_all())
   for enough in [1, 10, 300] {
-    expect run_until(parts, [20, 28], Supply.random(beam), enough, timing_only: true, round_size: 7)
-      == run_until(parts, [20, 28], whole, enough, timing_only: true)
+    expect run(parts, [20, 28], Supply.random(beam), enough, timing_only: true, round_size: 7)
+      == run(parts, [20, 28], whole, enough, timing_only: true)
   }
 }
 
@@ -74,7 +76,7 @@ test "a random run stops with the same trigger as if it had all been drawn" (see
 test "a ring that holds one event misses what dead-time theory predicts" {
   part = Part { name: "a", links: 1, channels: 100, bits: 1, rate: 1, before: 0, after: 0 }
   beam = Beam { collisions: 50_000, spacing: 396.0, latency: 10, jitter: 0, seed: 1 }
-  offered = Supply.random(beam).into_all()
-  missed = run([part], [110], offered, timing_only: true)[0].tally.missed
+  trials = run([part], [110], Supply.random(beam), enough: none, timing_only: true).trials
+  missed = trials[0].tally.missed
   expect (missed - 10_000).abs() < 400  // This is over four standard deviations.
 }
