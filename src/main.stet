@@ -10,6 +10,7 @@ import ./occupancy
 import ./report
 import ./sweep { Misses, Run }
 import ./triggers { Supply }
+import ./warnings
 
 // Simulates a detector's sample rings, and finds the collisions that full buffers make it miss.
 data Options {
@@ -134,17 +135,13 @@ fn print_output(parts: [Part], command: Command, ended: Run) {
   proved require triggers.can_be_offered(parts, ended.handled)
 
   io.with_stdout(add => match command {
-    :sweep(_, _) => add(report.sweep_text(parts, ended.trials, ended.handled.size))
+    :sweep(_, _) => add(report.sweep_text(parts, ended))
     :trace(depth) => report.write_trace(parts, depth, ended.handled, add)
     :events(depth) => {
       add(report.events_header)
       _ = builder.run(parts, depth, ended.handled, event => report.write_event(parts, event, add))
     }
   })
-}
-
-fn warn(messages: [Text]) {
-  for message in messages { io.print_error("readout: warning: {message}") }
 }
 
 fn run(options: Options) {
@@ -155,8 +152,9 @@ fn run(options: Options) {
   print_output(parts, options.command, ended)
 
   is_sweep = options.command is :sweep(_, _)
-  if is_sweep and jitter is some(ticks) { warn(report.too_short_warnings(ended, ticks)) }
-  if options.misses is some(enough) { warn(report.ran_out_warnings(ended, enough)) }
+  for message in warnings.messages(ended, is_sweep, jitter, options.misses) {
+    io.print_error("readout: warning: {message}")
+  }
 }
 
 fn report_error(exit_code: u8, message: Str) -> u8 {

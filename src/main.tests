@@ -1,7 +1,6 @@
 // Runs the real main on a simulated machine, and tests the plain use of each command. The tests in
 // end_to_end/ use the same machine for the other topics.
 import server/scenarios { CommandResult, run_command, start_command, write_file }
-import ./end_to_end/warnings { ran_out }
 import ./signal { Source }
 
 const files = [
@@ -29,6 +28,14 @@ pub fn with_tool(scene: fn()) {
 }
 
 pub fn printed(lines: Str) -> CommandResult { CommandResult { stdout: "{lines}\n" } }
+
+pub fn too_short(depth: Int) -> Text {
+  "readout: warning: the run is too short for depth {depth}, so its fraction may be too low\n"
+}
+
+pub fn ran_out(depth: Int) -> Text {
+  "readout: warning: the triggers ran out before depth {depth} had enough misses\n"
+}
 
 test "a trace names a buffer for each refusal" with scenarios {
   // The slow link sends ticks 9 to 12 during ticks 11 to 18. Tick 13 would follow in 19 and 20, but

@@ -1,11 +1,11 @@
 // The text that the commands print.
 import unicode
-import ./detector { Part, Ticks }
+import ./detector { Part }
 import ./event { Event }
 import ./feed
 import ./gate { Depth, Fault, Gate, Verdict }
 import ./noise
-import ./sweep { Misses, Run, Trial }
+import ./sweep { Run, Trial }
 import ./tally { Blame }
 import ./triggers { Trigger }
 
@@ -93,12 +93,13 @@ pub fn write_event<E>(parts: [Part], event: Event, add: fn([u8]) fails E) {
   })
 }
 
-pub fn sweep_text(parts: [Part], trials: [Trial], collisions: Int) -> Text {
+pub fn sweep_text(parts: [Part], run: Run) -> Text {
   channels = detector.channel_count(parts).with_noun("channel", "channels")
   links = detector.link_count(parts).with_noun("link", "links")
-  "{channels} on {links}, {collisions.with_noun("collision", "collisions")}\n\n"
-    + miss_table(parts, trials)
-    + traffic_table(trials)
+  collisions = run.handled.size.with_noun("collision", "collisions")
+  "{channels} on {links}, {collisions}\n\n"
+    + miss_table(parts, run.trials)
+    + traffic_table(run.trials)
 }
 
 fn miss_table(parts: [Part], trials: [Trial]) -> Text {
@@ -185,18 +186,4 @@ fn traffic_table(trials: [Trial]) -> Text {
   }
 
   "\n" + unicode.format_table(rows, [:right, :right, :right, :right])
-}
-
-pub fn too_short_warnings(run: Run, jitter: Ticks) -> List<Text> {
-  run.trials
-    .map(trial => trial.depth)
-    .filter(depth => run.is_too_short_for(depth, jitter))
-    .map(depth => "the run is too short for depth {depth}, so its fraction may be too low")
-}
-
-pub fn ran_out_warnings(run: Run, enough: Misses) -> List<Text> {
-  run.trials.filter_map(trial => {
-    if trial.tally.missed >= enough { return none }
-    "the triggers ran out before depth {trial.depth} had enough misses"
-  })
 }

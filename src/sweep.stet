@@ -1,7 +1,7 @@
 // Tries the same triggers at each buffer depth.
 import parallel
 import ./builder { Traffic }
-import ./detector { Part, Ticks }
+import ./detector { Part }
 import ./gate { Depth, Gate }
 import ./tally { Tally }
 import ./triggers { Supply, Trigger }
@@ -17,13 +17,6 @@ pub data Trial { depth: Depth, tally: Tally, traffic: Traffic? }
 
 // The triggers that a run handled, and what each depth made of them.
 pub data Run { handled: List<Trigger>, trials: List<Trial> }
-
-// Whether a run of random triggers may have ended while it was still starting up, which is when it
-// misses too few: its links start idle, and its first decisions are mostly the quick ones.
-pub fn Run.is_too_short_for(self, depth: Depth, jitter: Ticks) -> Bool {
-  last = @handled.last() else panic("a run handles at least one trigger")
-  last.decision < 100 * (depth + jitter)
-}
 
 // Ends with the trigger that gives the last depth enough misses, if those are asked for, or else
 // when the triggers run out.
@@ -80,9 +73,8 @@ fn count_verdicts(parts: [Part], depth: Depth, offered: [Trigger]) -> Tally {
   claim result.kept + result.missed == offered.size
   claim replay(parts, depth, offered)?.tally == result
 
-  // Every trigger is needed, so the misses can't stop it.
   var counter = Counter.new(parts, depth)
-  counter.advance(parts, offered, needed: offered.size, enough: 1)
+  counter.advance(parts, offered, needed: offered.size)
   take counter.tally
 }
 
@@ -123,7 +115,7 @@ fn count_until(
   }
 
   handled = supply.into_first(needed)
-  counters.parallel_each((_, edit counter) => counter.advance(parts, handled, needed, enough))
+  counters.parallel_each((_, edit counter) => counter.advance(parts, handled, needed))
   prove handled[..needed] == handled
   prove every counter in counters { counter.handled() == needed }
 
@@ -166,8 +158,9 @@ fn Counter.add(edit self, parts: [Part], trigger: Trigger) {
   @tally.add(parts, trigger.collision, @decider.decide(trigger))
 }
 
-// Goes on from where it left off, until it has handled the triggers needed and has enough misses.
-fn Counter.advance(edit self, parts: [Part], offered: [Trigger], needed: Int, enough: Misses) {
+// Goes on from where it left off until it has handled the triggers needed, and then until it has
+// enough misses, if any are asked for. Both are in one loop, which keeps a sweep quick.
+fn Counter.advance(edit self, parts: [Part], offered: [Trigger], needed: Int, enough: Size = 0) {
   proved require triggers.can_be_offered(parts, offered), @is_within(parts, offered)
   proved require needed <= offered.size
   claim @decider.state.depth == old @decider.state.depth

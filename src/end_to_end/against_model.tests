@@ -1,10 +1,9 @@
 // Compares what each command prints with what happens in the model.
 import server/scenarios { run_command, write_file }
-import ../main { with_tool }
+import ../main { ran_out, with_tool }
 import ../detector { Part }
 import ../model { Outcome, World }
 import ../signal { Source }
-import ./warnings { ran_out }
 
 // Runs a command on a world's detector and triggers, and returns the lines that it prints.
 fn lines_of(command: Str, world: World, warnings: Str = "") -> List<Text> {

@@ -1,15 +1,7 @@
 // Tests the warnings that a run was too short, and that its triggers ran out.
 import random
 import server/scenarios { CommandResult, run_command, write_file }
-import ../main { cal_run, printed, with_tool }
-
-fn too_short(depth: Int) -> Text {
-  "readout: warning: the run is too short for depth {depth}, so its fraction may be too low\n"
-}
-
-pub fn ran_out(depth: Int) -> Text {
-  "readout: warning: the triggers ran out before depth {depth} had enough misses\n"
-}
+import ../main { cal_run, printed, ran_out, too_short, with_tool }
 
 // The tick in which a trace's last trigger was decided.
 fn last_decision(trace: Str) -> Int {
