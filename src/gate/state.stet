@@ -8,6 +8,9 @@ pub type GateState {
   pub readonly min_delay: Ticks,
   accepted: Accepted,
   pub readonly clock: Tick,  // when the last accepted trigger was decided
+
+  // Backlogs have two shapes for speed. Giving a part that isn't suppressed a list of one backlog
+  // made --timing-only 2% slower on the example, and 6% on a detector of 20,000 parts.
   backlogs: List<Int>,  // for each part, the pinned bits that each of its links had to send then
   link_backlogs: List<List<Int>>,  // a suppressed part has these instead, one for each link
 }
