@@ -130,38 +130,31 @@ fn percent_text(missed: Int, collisions: Int) -> Text {
   "{percent.to_fixed(max(digits - 2, 4))}%"
 }
 
-// A row of a sweep is about a whole part, or one link of a suppressed part.
-data Culprit { part: read Part, link: Size?, blame: read Blame }
-
-// Returns a row for each part or link that has been at fault, the most often first.
+// Returns a row for each part or link that has been at fault, the most often first. Ties are in the
+// detector's order, with a part's own row before its links'.
 fn blame_rows(parts: [Part], trial: Trial) -> List<List<Text>> {
-  var culprits = List<Culprit>()
-  for index, part in parts {
-    culprits.push(Culprit { part, link: none, blame: trial.tally.blame[index] })
-    for link, blame in trial.tally.link_blame[index] {
-      culprits.push(Culprit { part, link, blame })
-    }
-  }
-
-  culprits.sort_by(culprit => -(culprit.blame.overwritten + culprit.blame.no_room))
-  culprits.filter_map(culprit => culprit.cells())
+  // Sorting the rows themselves would copy their noise.
+  rows = trial.tally.rows
+  var order = List.filled_by(rows.size, at => at)
+  order.sort_by(at => (-(rows[at].overwritten + rows[at].no_room), rows[at].part))
+  order.filter_map(at => blame_cells(parts[rows[at].part], rows[at]))
 }
 
 // Returns none if it has never been at fault.
-fn Culprit.cells(self) -> List<Text>? {
-  lowest = try @blame.lowest_channel
-  links = range_text(@link else 0, @link else (@part.links - 1))
+fn blame_cells(part: Part, blame: Blame) -> List<Text>? {
+  lowest = try blame.lowest_channel
+  links = range_text(blame.link?.number else 0, blame.link?.number else (part.links - 1))
   var cells: List<Text> = [
-    "{@part.name}/{links}/{range_text(lowest, @part.channels - 1)}",
-    @blame.overwritten.with_commas(),
-    @blame.no_room.with_commas(),
-    @blame.sole_cause.with_commas(),
+    "{part.name}/{links}/{range_text(lowest, part.channels - 1)}",
+    blame.overwritten.with_commas(),
+    blame.no_room.with_commas(),
+    blame.sole_cause.with_commas(),
   ]
 
-  link = @link else return cells
-  hits = @blame.noise.by_channel(@part, link)
+  link = blame.link else return cells
+  hits = link.noise.by_channel(part, link.number)
   if noise.noisiest(hits) is some(channel) {
-    cells.push(@part.channel_name(link, channel))
+    cells.push(part.channel_name(link.number, channel))
     cells.push("{hits[channel].with_commas()} of {hits.sum().with_commas()}")
   }
 

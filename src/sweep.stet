@@ -91,7 +91,7 @@ fn count_until(
   claim result.is_true_to(parts, depths, old supply)
   claim result.stops_on_time(parts, depths, old supply.size, enough)
 
-  var counters = depths.map(depth => Counter.new(parts, depth)), needed = 0
+  var counters = new_counters(parts, depths), needed = 0
   while needed < supply.size and counters.any(counter => counter.tally.missed < enough) {
     invariant supply.size == old supply.size and triggers.can_be_supplied(parts, supply)
     invariant supply.ready().size >= (old supply).ready().size
@@ -120,6 +120,17 @@ fn count_until(
   prove every counter in counters { counter.handled() == needed }
 
   Run { handled, trials: into_trials(counters) }
+}
+
+fn new_counters(parts: [Part], depths: [Depth]) -> List<Counter> {
+  claim result.size == depths.size
+  claim every index, counter in result {
+    counter.decider.state.depth == depths[index] and counter.is_within(parts, [])
+  }
+
+  var counters = List<Counter>()
+  for depth in depths { counters.push(Counter.new(parts, depth)) }
+  counters
 }
 
 // Frees the gates, so that the builder has their memory.

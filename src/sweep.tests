@@ -3,9 +3,9 @@ import ./noise { Noise }
 import ./tally { Blame }
 import ./triggers { Beam }
 
-// Works out a row's blame, apart from its noise, from the samples that the model couldn't deliver.
+// Works out a row's blame, apart from its link, from the samples that the model couldn't deliver.
 fn blame_in(world: model.World, outcomes: [model.Outcome], culprit: model.Culprit) -> Blame {
-  var blame = Blame {}, channels = List<Size>()
+  var blame = Blame { part: culprit.part }, channels = List<Size>()
   for outcome in outcomes {
     failure = outcome.failure_of(world.parts, culprit) else continue
     if failure.is_overwritten { blame.overwritten += 1 } else { blame.no_room += 1 }
@@ -30,17 +30,18 @@ fn check_trials(world: model.World) {
     expect trial.tally.kept == outcomes.count(outcome => outcome.is_accepted())
     expect trial.traffic?.events == trial.tally.kept
     expect trial.tally.missed == outcomes.size - trial.tally.kept
-    var rows = List<Blame>()
-    for part, own in trial.tally.blame { rows += [own] + trial.tally.link_blame[part] }
     culprits = model.culprits(world.parts)
-    expect rows.map(row => Blame { ..row, noise: Noise.new() })
-      == culprits.map(culprit => blame_in(world, outcomes, culprit))
-    for index, culprit in culprits {
+    expect trial.tally.rows.size == culprits.size
+    for index, row in trial.tally.rows.sorted_by(each => each.part) {
+      culprit = culprits[index]
+      expect Blame { ..row, link: none } == blame_in(world, outcomes, culprit)
+      expect row.link?.number == culprit.link
+      link = row.link else continue
       hits = world.hits_of(outcomes, culprit)
-      if culprit.link is some(link) and not hits.is_empty() {
-        expect rows[index].noise.by_channel(world.parts[culprit.part], link) == hits
+      if hits.is_empty() {
+        expect link.noise == Noise.new()
       } else {
-        expect rows[index].noise == Noise.new()
+        expect link.noise.by_channel(world.parts[culprit.part], link.number) == hits
       }
     }
   }
