@@ -81,7 +81,7 @@ fn run_in_batches<E>(
   }
 
   // Each accepted trigger has had one event, in the same order, whatever the size of a batch.
-  holds(proof_only(visited == accepted and events == accepted.size))
+  claim_here(proof_only(visited == accepted and events == accepted.size))
 
   samples_in_events = events * event.sample_count(parts)
   samples_sent = builder.lanes.sum(lane => lane.link.samples_sent)
@@ -89,7 +89,7 @@ fn run_in_batches<E>(
 }
 
 // Claims a fact partway through a function, and does nothing.
-inline fn holds(fact: ProofOnly<Bool>) {
+inline fn claim_here(fact: ProofOnly<Bool>) {
   proved require fact
 }
 

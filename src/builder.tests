@@ -16,7 +16,7 @@ fn expected_event(parts: [Part], collision: Int) -> Event {
           flags.push(if sample.is_empty(parts) { 0 } else { 1 })
         }
 
-        if not part.hits.is_empty() { cells.extend(flags) }
+        if not part.link_hits.is_empty() { cells.extend(flags) }
       }
 
       number += 1

@@ -18,16 +18,19 @@ pub data Part {
   links: Count,
   channels: Count,  // on each link
   bits: SampleBits,
-  rate: Rate,             // the bits that each link sends in a tick
-  before: Ticks,          // the samples that a window has before its collision
-  after: Ticks,           // and after it
-  hits: List<Hits> = [],  // for each link, if the part is suppressed
+  rate: Rate,                  // the bits that each link sends in a tick
+  before: Ticks,               // the samples that a window has before its collision
+  after: Ticks,                // and after it
+  link_hits: List<Hits> = [],  // for each link, if the part is suppressed
 }
-  where hits.is_empty()
-    or (hits.size == links and every link in hits { link.channels() == channels })
+  where link_hits.is_empty()
+    or (link_hits.size == links and every link in link_hits { link.channels() == channels })
 
 // Whether its links send only their hits.
-pub fn Part.is_suppressed(self) -> Bool { not @hits.is_empty() }
+pub fn Part.is_suppressed(self) -> Bool { not @link_hits.is_empty() }
+
+// How many of its links are suppressed, which is all of them or none.
+pub fn Part.suppressed_links(self) -> Size { @link_hits.size }
 
 // A channel's name, which is also its ring's. Links and channels are numbered from 0.
 pub fn Part.channel_name(self, link: Int, channel: Int) -> Text { "{@name}/{link}/{channel}" }
@@ -57,7 +60,7 @@ pub fn Part.count_sent(self, link: Size, start: Int, end: Int) -> Int {
 
   if not @is_suppressed() { return (end - start) * @channels }
   var total = 0
-  for tick in start..end { total += @hits[link].count(tick) }
+  for tick in start..end { total += @link_hits[link].count(tick) }
   total
 }
 
@@ -132,12 +135,16 @@ fn is_name(word: Str) -> Bool {
 
 // The samples that it sends of one tick's lowest channels.
 pub spec fn Part.sent_in_row(self, link: Int, tick: Int, channels: Int) -> Int {
-  if @hits.get(link) is some(own) { own.in_row(tick, channels) } else { channels }
+  if @link_hits.get(link) is some(own) { own.in_row(tick, channels) } else { channels }
 }
 
 // The samples that it sends of the ticks from start up to end.
 pub spec fn Part.sent_in_rows(self, link: Int, start: Int, end: Int) -> Int {
-  if @hits.get(link) is some(own) { own.in_rows(start, end) } else { (end - start) * @channels }
+  if @link_hits.get(link) is some(own) {
+    own.in_rows(start, end)
+  } else {
+    (end - start) * @channels
+  }
 }
 
 pub spec fn Part.bits_in_rows(self, link: Int, start: Int, end: Int) -> Int {

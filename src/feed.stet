@@ -26,7 +26,7 @@ pub fn Feed.matches(self, first_tick: Int, rows: [u16]) -> Bool {
   require @link < @part.links, rows.size % row_size(@part) == 0
   claim result == (rows == @rows(first_tick, first_tick + rows.size / row_size(@part)))
 
-  hits = @part.hits.get(@link) else {
+  hits = @part.link_hits.get(@link) else {
     proof plain_rows_are_measured(self, first_tick, first_tick + rows.size / row_size(@part))
     return @source.matches(first_tick, @part.channels, rows)
   }
@@ -49,7 +49,7 @@ pub spec fn Feed.row(self, tick: Int) -> [u16] {
   claim if @link < @part.links { result.size == row_size(@part) }
 
   measured = @source.row(tick, @part.channels)
-  if @part.hits.get(@link) is some(hits) { hits.suppressed(tick, measured) } else { measured }
+  if @part.link_hits.get(@link) is some(hits) { hits.suppressed(tick, measured) } else { measured }
 }
 
 // The rows of the ticks from start up to end, oldest first.

@@ -43,12 +43,12 @@ pub type Verdict = accepted(Order) | refused(List<Fault>)
 // The caches only save time. They're apart from the state, since a refusal changes them too.
 pub type Gate { pub readonly state: GateState, caches: List<HitCache> }
   claim @caches.size == @state.parts.size
-  claim every index, part in @state.parts { @caches[index].hits == part.hits }
+  claim every index, part in @state.parts { @caches[index].link_hits == part.link_hits }
 
 pub fn Gate.new(parts: [Part], depth: Depth) -> Gate {
   var caches = List<HitCache>()
   for index, slots in hit_cache.slot_counts(parts, depth) {
-    caches.push(HitCache.new(parts[index].hits, slots))
+    caches.push(HitCache.new(parts[index].link_hits, slots))
   }
 
   Gate { state: GateState.new(parts, depth), caches }
@@ -110,9 +110,9 @@ fn GateState.add_faults(
 ) {
   require index < @parts.size, @is_in_turn(order.trigger)
   proved require are_in_order(faults), every fault in faults { fault.part < index }
-  proved require cache.hits == @parts[index].hits
+  proved require cache.link_hits == @parts[index].link_hits
   spec earlier = (old faults).size
-  claim cache.hits == old cache.hits
+  claim cache.link_hits == old cache.link_hits
   claim faults.size >= earlier and faults[..earlier] == old faults and are_in_order(faults)
   claim every at in earlier..faults.size {
     faults[at].part == index and @is_true(faults[at], order)
@@ -186,15 +186,15 @@ fn GateState.find_link_fault(
   order: Order,
   cache: HitCache,
 ) -> Fault? {
-  require index < @parts.size, link < @parts[index].hits.size, @is_in_turn(order.trigger)
-  proved require @has_window(index, order), cache.hits == @parts[index].hits
+  require index < @parts.size, link < @parts[index].suppressed_links(), @is_in_turn(order.trigger)
+  proved require @has_window(index, order), cache.link_hits == @parts[index].link_hits
   claim (result is none) == @has_room(index, link, order)
   claim if result is some(fault) {
     fault.part == index and fault.link == link and @is_true(fault, order)
   }
 
   part = @parts[index]
-  hits = part.hits[link]
+  hits = part.link_hits[link]
   hit_bits = part.sample_bits()
   now = order.trigger.decision
   span = windows.unshared(part, order.trigger.collision, order.neighbors)

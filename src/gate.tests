@@ -101,7 +101,7 @@ fn check_part(index: Int, part: Part, found: [Fault], outcome: model.Outcome) {
     expect own.size == Int(not failed.is_empty())
     fault = own.first() else continue
     expect fault.cause == if is_overwritten { Cause.overwritten } else { Cause.no_room }
-    expect (fault.link is none) == (is_overwritten or part.hits.is_empty())
+    expect (fault.link is none) == (is_overwritten or part.link_hits.is_empty())
     ticks = failed.filter(each => each.channel.channel == fault.channel).map(each => each.tick)
     expect if fault.link is none { ticks.has(fault.tick) } else { ticks.min() == fault.tick }
     for channel in 0..part.channels {

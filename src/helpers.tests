@@ -11,6 +11,6 @@ pub fn problem<T: Owned>(parse: fn(Str) -> T fails input.Invalid, text: Str) -> 
 
 // Gives a part these suppressed links, each of which lists the occupancies of its channels.
 pub fn suppressed(part: Part, links: [List<Occupancy>], seed: Int = 1) -> Part {
-  hits = List.filled_by(links.size, link => Hits.new(seed, part.name, link, links[link]))
-  Part { ..part, links: links.size, channels: links[0].size, hits }
+  link_hits = List.filled_by(links.size, link => Hits.new(seed, part.name, link, links[link]))
+  Part { ..part, links: links.size, channels: links[0].size, link_hits }
 }

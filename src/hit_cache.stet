@@ -15,16 +15,16 @@ const no_tick = Int.min_value()
 
 // One part's counts. A tick's slot is given by its low bits.
 pub type HitCache {
-  pub readonly hits: List<Hits>,
+  pub readonly link_hits: List<Hits>,
   ticks: List<Int>,         // the tick that each slot holds
   counts: List<List<u32>>,  // for each link and slot
 }
-  claim @ticks.size > 0 and @counts.size == @hits.size
+  claim @ticks.size > 0 and @counts.size == @link_hits.size
   claim every own in @counts { own.size == @ticks.size }
   // A count is never out of date.
   claim every link, own in @counts {
     every slot, tick in @ticks {
-      tick == no_tick or own[slot] == @hits[link].in_row(tick, @hits[link].channels())
+      tick == no_tick or own[slot] == @link_hits[link].in_row(tick, @link_hits[link].channels())
     }
   }
 
@@ -46,16 +46,16 @@ fn slot_count(part: Part, depth: Depth, bytes_per_tick: Int) -> Size {
   slots
 }
 
-pub fn HitCache.new(hits: [Hits], slots: Size) -> HitCache {
+pub fn HitCache.new(link_hits: [Hits], slots: Size) -> HitCache {
   proved require slots > 0
 
-  counts = List.filled(hits.size, List.filled(slots, u32(0)))
-  HitCache { hits, ticks: List.filled(slots, no_tick), counts }
+  counts = List.filled(link_hits.size, List.filled(slots, u32(0)))
+  HitCache { link_hits, ticks: List.filled(slots, no_tick), counts }
 }
 
 // Counts the hits of as many of these ticks as it has room for, unless it has them already.
 pub fn HitCache.load(edit self, span: Span) {
-  claim @hits == old @hits
+  claim @link_hits == old @link_hits
 
   for tick in span.start..min(span.end, span.start + @ticks.size) {
     if @ticks[@slot_of(tick)] != tick { @load_tick(tick) }
@@ -63,20 +63,20 @@ pub fn HitCache.load(edit self, span: Span) {
 }
 
 fn HitCache.load_tick(edit self, tick: Int) {
-  claim @hits == old @hits
+  claim @link_hits == old @link_hits
 
   slot = @slot_of(tick)
-  for link, edit own in @counts { own[slot] = u32(@hits[link].count(tick)) }
+  for link, edit own in @counts { own[slot] = u32(@link_hits[link].count(tick)) }
   @ticks[slot] = tick
 }
 
 // A link's hits in any tick, whether or not it has been loaded.
 pub inline fn HitCache.count(self, link: Size, tick: Int) -> Int {
-  require link < @hits.size, tick != no_tick
-  claim result == @hits[link].in_row(tick, @hits[link].channels())
+  require link < @link_hits.size, tick != no_tick
+  claim result == @link_hits[link].in_row(tick, @link_hits[link].channels())
 
   slot = @slot_of(tick)
-  if @ticks[slot] == tick { @counts[link][slot] } else { @hits[link].count(tick) }
+  if @ticks[slot] == tick { @counts[link][slot] } else { @link_hits[link].count(tick) }
 }
 
 inline fn HitCache.slot_of(self, tick: Int) -> Size { tick & (@ticks.size - 1) }

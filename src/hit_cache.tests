@@ -8,12 +8,12 @@ fn half_hit(links: Size) -> List<List<Occupancy>> { List.filled(links, List.fill
 
 test "a count is right whatever has been loaded" (loads: List<(i8, u8)>) {
   part = suppressed(plain, half_hit(2))
-  var cache = HitCache.new(part.hits, each(1, 16))
+  var cache = HitCache.new(part.link_hits, each(1, 16))
   for (start, size) in loads {
     span = Span { start, end: Int(start) + Int(size % 24) }
     cache.load(span)
     for tick in span.start - 2..span.end + 2 {
-      for link, own in part.hits { expect cache.count(link, tick) == own.count(tick) }
+      for link, own in part.link_hits { expect cache.count(link, tick) == own.count(tick) }
     }
   }
 }

@@ -14,7 +14,7 @@ pub type Link {
   pub readonly now: Int,  // the tick in which the latest bit is sent
   bits_used: Int,         // of the `rate` that it can send in that tick
   pub readonly samples_sent: Int,
-  suppressed: List<u16>,  // the latest row, if the part is suppressed
+  row_buffer: List<u16>,  // holds the latest row if the part is suppressed, or else is empty
 }
   claim 0 <= @bits_used <= @rate
   claim @rings.next_tick <= @now + 1
@@ -33,7 +33,7 @@ pub fn Link.new(feed: Feed, depth: Depth) -> Link {
     now: 0,
     bits_used: 0,
     samples_sent: 0,
-    suppressed: List.filled(size, 0),
+    row_buffer: List.filled(size, 0),
   }
 }
 
@@ -65,8 +65,8 @@ pub inline fn Link.send_row(edit self, part: Part, decision: ProofOnly<Tick>, ti
   sent = part.count_sent(@number, tick, tick + 1)
   @spend(sent * part.sample_bits())
   @samples_sent += sent
-  if part.hits.get(@number) is some(hits) {
-    hits.suppress(tick, @rings.row(tick), edit @suppressed)
+  if part.link_hits.get(@number) is some(hits) {
+    hits.suppress(tick, @rings.row(tick), edit @row_buffer)
   }
 }
 
@@ -74,7 +74,7 @@ pub inline fn Link.send_row(edit self, part: Part, decision: ProofOnly<Tick>, ti
 pub fn Link.sent_row(self, tick: Int) -> [u16] {
   proved require @rings.holds(tick)
 
-  if @suppressed.is_empty() { @rings.row(tick) } else { @suppressed }
+  if @row_buffer.is_empty() { @rings.row(tick) } else { @row_buffer }
 }
 
 // Lets the time pass that some bits take, while the rings go on recording.
@@ -129,7 +129,7 @@ pub spec fn Link.serves(self, part: Part, depth: Int) -> Bool {
     and @rings.channels == part.channels
     and @rings.depth == depth
     and @rate == part.rate
-    and @suppressed.size == if part.is_suppressed() { row_size(part) } else { 0 }
+    and @row_buffer.size == if part.is_suppressed() { row_size(part) } else { 0 }
 }
 
 pub spec fn Link.is_wired_like(self, other: Link) -> Bool {
@@ -138,5 +138,5 @@ pub spec fn Link.is_wired_like(self, other: Link) -> Bool {
     and @rings.channels == other.rings.channels
     and @rings.depth == other.rings.depth
     and @rate == other.rate
-    and @suppressed.size == other.suppressed.size
+    and @row_buffer.size == other.row_buffer.size
 }

@@ -10,13 +10,13 @@ pub data Channel { part: Int, link: Int, channel: Int }
 pub data Sample { channel: Channel, tick: Int }
 
 pub fn Sample.is_empty(self, parts: [Part]) -> Bool {
-  hits = parts[@channel.part].hits.get(@channel.link) else return false
+  hits = parts[@channel.part].link_hits.get(@channel.link) else return false
   not hits.is_hit(@tick, @channel.channel)
 }
 
 fn Sample.bits(self, parts: [Part]) -> Int {
   part = parts[@channel.part]
-  if part.hits.is_empty() { return part.bits }
+  if part.link_hits.is_empty() { return part.bits }
   if @is_empty(parts) { return 0 }
   var address = 0
   while 2.pow(address) < part.channels { address += 1 }
@@ -49,7 +49,7 @@ pub fn culprits(parts: [Part]) -> List<Culprit> {
   var all = List<Culprit>()
   for index, part in parts {
     all.push(Culprit { part: index, link: none })
-    if part.hits.is_empty() { continue }
+    if part.link_hits.is_empty() { continue }
     for link in 0..part.links { all.push(Culprit { part: index, link }) }
   }
 
@@ -59,7 +59,7 @@ pub fn culprits(parts: [Part]) -> List<Culprit> {
 // A suppressed part has one row for its overwritten windows, and one for each link that lacks room.
 pub fn Outcome.failure_of(self, parts: [Part], culprit: Culprit) -> Failure? {
   failure = try @failure_in(culprit.part)
-  is_by_link = not failure.is_overwritten and not parts[culprit.part].hits.is_empty()
+  is_by_link = not failure.is_overwritten and not parts[culprit.part].link_hits.is_empty()
   link = culprit.link else return if is_by_link { none } else { failure }
   samples = failure.samples.filter(sample => sample.channel.link == link)
   if is_by_link and not samples.is_empty() { Failure { ..failure, samples } } else { none }
@@ -265,7 +265,7 @@ pub fn suppressed_world(seed: Int) -> World {
       hits.push(Hits.new(seed, part.name, link, levels))
     }
 
-    world.parts[index] = Part { ..part, hits }
+    world.parts[index] = Part { ..part, link_hits: hits }
   }
 
   world

@@ -43,7 +43,7 @@ fn Noise.count_waiting(edit self, part: Part, link: Size) {
   var open_windows = 0, start = 0
   for (tick, change) in edges {
     if open_windows > 0 and start < tick {
-      part.hits[link].add_to(edit @counts, start, tick, times: open_windows)
+      part.link_hits[link].add_to(edit @counts, start, tick, times: open_windows)
     }
 
     open_windows += change

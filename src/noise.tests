@@ -1,5 +1,5 @@
 import random
-import ./hits { Hits }
+import ./helpers { suppressed }
 
 test "the noisiest channel has the most hits, is the lowest on a tie, and needs a hit" {
   expect noisiest([1, 0, 2]) == 2
@@ -10,9 +10,10 @@ test "the noisiest channel has the most hits, is the lowest on a tie, and needs 
 
 test "a hit counts once for each window that has it, wherever a batch ends" (seed: Int) {
   var rng = random.new(seed)
-  link = Hits.new(seed, "a", 0, [0, 300_000, 1_000_000])
   (before, after) = (rng.below(6), rng.below(6))
-  part = Part { name: "a", links: 1, channels: 3, bits: 8, rate: 1, before, after, hits: [link] }
+  plain = Part { name: "a", links: 1, channels: 3, bits: 8, rate: 1, before, after }
+  part = suppressed(plain, [[0, 300_000, 1_000_000]], seed)
+  link = part.link_hits[0]
 
   // The windows overlap, touch, repeat, come out of order and begin before tick 0.
   var noise = Noise.new(), expected = List.filled(3, 0)

@@ -83,5 +83,5 @@ fn suppress(part: Part, levels: Levels, seed: Int) -> Part {
   }
 
   // allow(slow-guard): checking the hits loops over the links, once for each part.
-  Part { ..part, hits: links }
+  Part { ..part, link_hits: links }
 }

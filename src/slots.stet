@@ -1,10 +1,10 @@
 // Facts for the proofs about rows of one size that lie end to end in a list. Rings and inboxes keep
-// tick t in slot t mod depth, and a lane keeps a block for each order.
+// tick t in slot t mod depth, and a lane keeps a block for each order, which is one row here.
 
-pub spec fn row_in(cells: [u16], channels: Int, slot: Int) -> [u16] {
+pub spec fn row_in(cells: [u16], row_size: Int, slot: Int) -> [u16] {
   opaque
-  if 0 <= slot * channels <= (slot + 1) * channels <= cells.size {
-    cells[slot * channels..(slot + 1) * channels]
+  if 0 <= slot * row_size <= (slot + 1) * row_size <= cells.size {
+    cells[slot * row_size..(slot + 1) * row_size]
   } else {
     []
   }
@@ -26,14 +26,14 @@ pub proof fn slots_follow(tick: Int, later: Int, depth: Int) {
 pub proof fn row_is_kept(
   before: [u16],
   after: [u16],
-  channels: Int,
+  row_size: Int,
   first: Int,
   end: Int,
   slot: Int,
 ) {
-  require channels > 0, 0 <= first <= end, end * channels <= before.size, after.size == before.size
-  require after[..first * channels] == before[..first * channels]
-  require after[end * channels..] == before[end * channels..]
+  require row_size > 0, 0 <= first <= end, end * row_size <= before.size, after.size == before.size
+  require after[..first * row_size] == before[..first * row_size]
+  require after[end * row_size..] == before[end * row_size..]
   require not (first <= slot < end)
-  claim row_in(after, channels, slot) == row_in(before, channels, slot)
+  claim row_in(after, row_size, slot) == row_in(before, row_size, slot)
 }

@@ -122,6 +122,7 @@ fn count_until(
   Run { handled, trials: into_trials(counters) }
 }
 
+// This is a loop because, in a `map`, the proof wouldn't know that Counter.new had returned.
 fn new_counters(parts: [Part], depths: [Depth]) -> List<Counter> {
   claim result.size == depths.size
   claim every index, counter in result {
@@ -223,7 +224,7 @@ spec fn Run.stops_on_time(self, parts: [Part], depths: [Depth], limit: Int, enou
 
 // What a depth makes of some triggers if it takes them one by one, and never stops.
 spec fn replay(parts: [Part], depth: Depth, offered: [Trigger]) -> Counter? {
-  last = offered.last() else return first_counter(parts, depth)
+  last = offered.last() else return try_new_counter(parts, depth)
   (try replay(parts, depth, offered[..offered.size - 1])).after(parts, last)
 }
 
@@ -240,8 +241,11 @@ spec fn Counter.is_within(self, parts: [Part], offered: [Trigger]) -> Bool {
     and any part in parts { @decider.state.min_delay == part.after }
 }
 
-fn first_counter(parts: [Part], depth: Depth) -> Counter? { Counter.new(parts, depth) }
+// Counter.new isn't proved to return, so a spec function can only call it through ordinary code
+// whose result is optional. A proof reads a call that doesn't return as none.
+fn try_new_counter(parts: [Part], depth: Depth) -> Counter? { Counter.new(parts, depth) }
 
+// What Counter.add is claimed to do. It's kept apart from that, so that one slip can't change both.
 fn Counter.after(self, parts: [Part], trigger: Trigger) -> Counter? {
   if not @decider.state.is_in_turn(trigger) { return none }
   var next = copy self

@@ -28,12 +28,12 @@ pub type Tally {
 
 pub fn Tally.new(parts: [Part]) -> Tally {
   var rows = List.filled_by(parts.size, part => Blame { part }), link_starts = List<Size>()
-  rows.reserve(parts.sum(part => part.hits.size))
+  rows.reserve(parts.sum(part => part.suppressed_links()))
   for index, part in parts {
     invariant rows.size >= parts.size and are_in_place(rows, link_starts, parts.size)
 
     link_starts.push(rows.size)
-    for number in 0..part.hits.size {
+    for number in 0..part.suppressed_links() {
       invariant rows.size == link_starts[index] + number
       invariant are_in_place(rows, link_starts, parts.size)
 

@@ -32,7 +32,7 @@ fn true_verdicts(parts: [Part], outcome: Outcome) -> List<Text> {
       .filter(sample => sample.channel == model.Channel { part: index, link, channel })
       .map(sample => sample.tick)
       .sorted()
-    if not part.hits.is_empty() and not failure.is_overwritten { ticks.truncate(1) }
+    if not part.link_hits.is_empty() and not failure.is_overwritten { ticks.truncate(1) }
     return ticks.map(tick => "{cause},{part.name}/{link}/{channel},{tick}")
   }
 

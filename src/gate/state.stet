@@ -15,7 +15,7 @@ pub type GateState {
   link_backlogs: List<List<Int>>,  // a suppressed part has these instead, one for each link
 }
   claim @backlogs.size == @parts.size and @link_backlogs.size == @parts.size
-  claim every index, part in @parts { @link_backlogs[index].size == part.hits.size }
+  claim every index, part in @parts { @link_backlogs[index].size == part.suppressed_links() }
   claim every part in @parts { part.after <= @min_delay }
   // No link ever owes more than it can send in one turn of the rings.
   claim every index, part in @parts { 0 <= @backlogs[index] <= @depth * part.rate }
@@ -36,7 +36,7 @@ fn GateState.new(parts: [Part], depth: Depth) -> GateState {
     accepted: Accepted.new(),
     clock: 0,
     backlogs: List.filled(parts.size, 0),
-    link_backlogs: parts.map(part => List.filled(part.hits.size, 0)),
+    link_backlogs: parts.map(part => List.filled(part.suppressed_links(), 0)),
   }
 }
 
@@ -72,14 +72,15 @@ fn GateState.pin(edit self, order: Order) {
     }
 
     invariant every i in 0..@parts.size {
-      @link_backlogs[i].size == @parts[i].hits.size and every link, bits in @link_backlogs[i] {
-        bits
-          == if i < index {
-            before.bits_with(i, link, order)
-          } else {
-            before.link_backlogs[i][link]
-          }
-      }
+      @link_backlogs[i].size == @parts[i].suppressed_links()
+        and every link, bits in @link_backlogs[i] {
+          bits
+            == if i < index {
+              before.bits_with(i, link, order)
+            } else {
+              before.link_backlogs[i][link]
+            }
+        }
     }
 
     span = windows.unshared(part, order.trigger.collision, order.neighbors)
