@@ -1,9 +1,20 @@
 # readout
-Simulates the readout buffers of a particle detector. Every channel records into a ring, and a trigger to keep a collision arrives some time later. The trigger pins a window in every ring, shared links drain the pinned samples, and the fragments are assembled into events. A trigger is refused if any ring has already overwritten its window, or would come round to it before it could be sent. For each buffer depth, you get the fraction of collisions missed and the channels responsible.
+`readout` helps you choose how deep a particle detector's buffers have to be. For each depth that you try, it gives the fraction of collisions that the detector would miss, and the channels responsible.
+
+## What it simulates
+Time is counted in *ticks*. In each tick, every channel records one sample in its own *ring*, over the oldest one there. A ring's *depth* is the number of samples that it holds.
+
+A *trigger* is the decision to keep a collision, and it arrives some time afterward. It pins a *window* of samples around the collision in every ring. *Links*, which many channels share, then send the pinned samples, and these are assembled into an *event*. A detector has one or more *parts*, each made of identical links.
+
+A trigger is refused, and its collision is *missed*, if any ring has already *overwritten* the window, or has *no room*, which means that it would come round to the window before it could be sent.
+
+## A first sweep
+Build the program:
 
     stet build -o tmp/readout
 
-## Comparing depths
+A *sweep* tries the same collisions at each depth that you list. By default it draws 20,000 at random, for [an example detector](examples/detector.txt):
+
     $ tmp/readout sweep 208 256 384 512
     4,096 channels on 43 links, 20,000 collisions
 
@@ -25,30 +36,63 @@ Simulates the readout buffers of a particle detector. Every channel records into
       384          19,977      1,749,026,304  1,565,437,440
       512          20,000      1,751,040,000  1,566,327,808
 
-A depth is the samples that each ring holds. Channels are named `part/link/channel`, and a row lists those that were at fault at least once. Several parts can be at fault in one refusal, so `sole cause` counts the refusals in which no other row was.
+So this detector misses 6.8% of its collisions at a depth of 256, mostly because the endcap has no room. Channels are named `part/link/channel`, and a row lists those that were at fault at least once. A refusal counts in every row that's at fault, and `sole cause` counts those in which no other row was.
 
-That takes a second or two for each depth on four cores. The rings go on recording between triggers, so deep rings with rare triggers take much longer: `sweep 32768 --spacing 40000` takes over a minute and a half. `--timing-only` moves no samples, and finds the same misses at about ten million collisions a second, whatever the depth:
+The second table comes from moving every sample and checking every event. A sample that several events share is sent only once. `--timing-only` leaves that work out, and finds the same misses much sooner:
 
     tmp/readout sweep 384 512 640 --timing-only --collisions 10000000
 
-## Runs that are too short
-Links start idle, so deep rings miss nothing until they've filled. And with a long jitter, the first triggers to be decided are mostly the quick ones. Both give a short run too low a fraction.
+## Your own detector and triggers
+`--detector FILE` names a file that has a line for each part:
 
-**A sweep of random triggers is too short for a depth if the last trigger that it handles is decided before tick 100 × (depth + jitter).** After the tables, it writes a line to standard error for each such depth. The exit code is still 0:
+    # name       links  channels  bits  rate  before  after
+    calorimeter  14     64        12    160   3       12
 
-    $ tmp/readout sweep 262144 --timing-only --spacing 80
-    4,096 channels on 43 links, 20,000 collisions
+Each of these 14 links serves 64 channels of 12-bit samples, and sends 160 bits a tick. A window has the collision's sample, 3 before it and 12 after it.
 
-     depth  missed  fraction  channels responsible  overwritten  no room  sole cause
-    262144       0   0.0000%  none
-    readout: warning: the run is too short for depth 262144, so its fraction may be too low
+    $ echo 'calorimeter 14 64 12 160 3 12' > tmp/detector.txt
+    $ tmp/readout sweep 192 256 --timing-only --detector tmp/detector.txt
+    896 channels on 14 links, 20,000 collisions
 
-With ten million collisions, that depth misses 9.1%. To lengthen a run, raise `--collisions` well above 100 × (depth + jitter) / spacing. If `--misses` is what stops it, raise that or leave it out.
+    depth  missed  fraction  channels responsible   overwritten  no room  sole cause
+      192   2,506  12.5300%  calorimeter/0-13/0-63            0    2,506       2,506
+      256     203   1.0150%  calorimeter/0-13/0-63            0      203         203
 
-**This is only a rule of thumb.** A link that's barely overloaded takes much longer to fill its rings, and can still look fine without a warning. So try a longer run, and see whether the fraction moves. Trigger files, `trace` and `events` never get this warning.
+These options describe the random triggers:
+
+| Option | What it sets | Default |
+|-|-|-|
+| `--collisions` | The number of collisions | 20,000 |
+| `--spacing` | The mean ticks from one collision to the next | 400, or 100 kHz on a 40 MHz clock |
+| `--latency` | The fewest ticks from a collision to its trigger | 100 |
+| `--jitter` | The most ticks that are added to that at random | 20 |
+| `--seed` | Which random run you get | 1 |
+
+In place of those, `--triggers FILE` names a file in which each line has the tick of a collision and the tick of its decision:
+
+    printf '1000 1100\n1004 1103\n' > tmp/triggers.txt
+    tmp/readout sweep 224 256 --triggers tmp/triggers.txt
+
+Repeating an option that takes a value is bad input, even with the same value, but a depth can be repeated. The exit code is 2 for bad input, 3 if output was lost, and 102 if the system refuses the memory. [NOTES.md](NOTES.md) has the finer rules, and the limits on each number.
+
+## Looking closer
+`trace` lists each trigger's verdict as CSV. A refusal names a buffer, and the tick of a sample that it had lost or would lose.
+
+    $ tmp/readout trace 208 --collisions 3
+    collision,decision,verdict,buffer,sample
+    485,590,accepted,,
+    779,896,overwritten,muon/0/0,679
+    1120,1238,overwritten,muon/0/0,1020
+
+`events` lists every channel's window in each accepted event, which is about 350 KB an event here.
+
+    $ tmp/readout events 256 --collisions 1 | head -3
+    collision,channel,first_tick,samples
+    485,tracker/0/0,484,107 248 117
+    485,tracker/0/1,484,173 108 171
 
 ## Stopping once there are enough misses
-A fraction is only as good as the misses behind it. `--misses N` works with all three commands, and stops with the trigger that brings the misses to N. `--collisions`, which is still 20,000 by default, or the trigger file is then the upper limit:
+A fraction is only as good as the misses behind it. `--misses N` stops any of the three commands with the trigger that brings the misses to N. `--collisions` or the trigger file is then the upper limit:
 
     $ tmp/readout sweep 256 384 --timing-only --collisions 1000000 --misses 100
     4,096 channels on 43 links, 86,474 collisions
@@ -62,9 +106,29 @@ A fraction is only as good as the misses behind it. `--misses N` works with all 
 
 The first line gives the collisions handled. Every depth is tried on the same ones, so a sweep goes on until all its depths have enough, and some get more. To stop each as soon as it can, sweep them one at a time.
 
+## The two warnings
+Warnings go to standard error, after the output, and the exit code is still 0.
+
+### The run is too short
+Links start idle, so deep rings miss nothing until they've filled. And with a long jitter, the first triggers to be decided are mostly the quick ones. Both give a short run too low a fraction.
+
+**A sweep of random triggers is too short for a depth if the last trigger that it handles is decided before tick 100 × (depth + jitter).** Each such depth gets a warning. Trigger files, `trace` and `events` never get this one.
+
+    $ tmp/readout sweep 262144 --timing-only --spacing 80
+    4,096 channels on 43 links, 20,000 collisions
+
+     depth  missed  fraction  channels responsible  overwritten  no room  sole cause
+    262144       0   0.0000%  none
+    readout: warning: the run is too short for depth 262144, so its fraction may be too low
+
+With ten million collisions, that depth misses 9.1%. To lengthen a run, raise `--collisions` well above 100 × (depth + jitter) / spacing. If `--misses` is what stops it, raise that or leave it out.
+
+**This is only a rule of thumb.** A link that's barely overloaded takes much longer to fill its rings, and can still look fine without a warning. So try a longer run, and see whether the fraction moves.
+
 N misses alone are no guarantee, since they can all come while a run is still too short. With a million collisions, `sweep 32768 --spacing 50` gives 42.7%, but 8.4% and a warning if `--misses 100` stops it.
 
-**If the triggers run out first,** all three commands write a line to standard error for each depth that has fewer than N misses, after any that say the run is too short. Standard output is then what it would be without the option, and the exit code is still 0:
+### The triggers ran out
+**With `--misses N`, all three commands warn of each depth that ends with fewer than N misses,** after any warnings that the run is too short. Standard output is then what it would be without the option:
 
     $ tmp/readout sweep 384 512 --timing-only --collisions 1000000 --misses 100
     4,096 channels on 43 links, 1,000,000 collisions
@@ -74,41 +138,8 @@ N misses alone are no guarantee, since they can all come while a run is still to
       512      34   0.0034%  endcap/0/0-127                  0       34          34
     readout: warning: the triggers ran out before depth 512 had enough misses
 
-Random collisions are drawn as they're needed, so a high limit costs no time or memory until it's used. A trigger file is always read whole. With `--misses`, a sweep works on all its depths at once, at about 8 bytes a collision for each, plus any recent hit counts (see [Memory](#memory)). `trace` and `events` find where to stop before they print anything.
-
-## Looking closer
-`trace` lists each trigger's verdict as CSV. A refusal names a buffer, and the tick of a sample that it had lost or would lose.
-
-    $ tmp/readout trace 208 --collisions 3
-    collision,decision,verdict,buffer,sample
-    485,590,accepted,,
-    779,896,overwritten,muon/0/0,679
-    1120,1238,overwritten,muon/0/0,1020
-
-`events` lists every channel's window in each accepted event, which is about 350 KB an event here. The samples are a test pattern.
-
-    $ tmp/readout events 256 --collisions 1 | head -3
-    collision,channel,first_tick,samples
-    485,tracker/0/0,484,107 248 117
-    485,tracker/0/1,484,173 108 171
-
-## Your own detector and triggers
-Time is in ticks, and every channel takes one sample in each. `--detector FILE` names a file like [examples/detector.txt](examples/detector.txt), which is the default. Each line is a part, made of identical links:
-
-    # name       links  channels  bits  rate  before  after
-    calorimeter  14     64        12    160   3       12
-
-Each of these 14 links serves 64 channels of 12-bit samples, and sends 160 bits a tick. A window has the collision's sample, 3 before it and 12 after it.
-
-Collisions come at random, on average `--spacing` ticks apart. The default of 400 is 100 kHz on a 40 MHz clock. Each is decided after `--latency` ticks, plus from 0 to `--jitter` more, and `--seed` chooses another run. Or name a file with `--triggers`, in which each line has the tick of a collision and the tick of its decision:
-
-    printf '1000 1100\n1004 1103\n' > tmp/triggers.txt
-    tmp/readout sweep 224 256 --triggers tmp/triggers.txt
-
-Repeating an option that takes a value is bad input, even with the same value, but a depth can be repeated. The exit code is 2 for bad input, 3 if output was lost, and 102 if the system refuses the memory. [NOTES.md](NOTES.md) has the finer rules, and what isn't simulated.
-
 ## Zero suppression, and finding a noisy channel
-Real front ends send only their hits. `--occupancy FILE` works with all three commands, and gives the percentage of each channel's samples that are hits, from 0 to 100 with up to four decimals:
+Real front ends send only their *hits*, the samples that have a signal. `--occupancy FILE` works with all three commands, and gives the percentage of each channel's samples that are hits, from 0 to 100 with up to four decimals:
 
     tracker          1.5
     tracker/8-9      4
@@ -135,17 +166,35 @@ All of link 3's channels lacked room, since they wait in one queue. `noisiest` i
     depth  missed  fraction  channels responsible  overwritten  no room  sole cause  noisiest  hits
       256       0   0.0000%  none
 
-`--seed` chooses the hits, so with `--occupancy` it's allowed beside `--triggers`. Changing one channel's occupancy leaves the collisions and every other channel's hits as they were. `samples sent` leaves out empty samples, and `samples in events` includes them.
+`--seed` chooses the hits, so it's allowed beside `--triggers`, but only with `--occupancy`. Changing one channel's occupancy leaves the collisions and every other channel's hits as they were. `samples sent` leaves out empty samples, and `samples in events` includes them.
 
-**Headers and correlated hits aren't simulated.** A link sends nothing but hits and their addresses. Each sample is a hit independently of its neighbors, of the ticks around it and of any collision, so there are no clusters, pulses or bursts of noise.
+## What isn't simulated
+- **Rings that step over pinned samples.** A ring here is a plain circular buffer that always records, so a trigger is refused at once if any of its samples couldn't be sent in time.
+- **Collisions that no trigger asks for.** The fraction missed is the refused triggers out of all triggers.
+- **Headers and compression.** A link sends nothing but samples, or hits and their addresses.
+- **Correlated hits.** Each sample is a hit independently of its neighbors, of the ticks around it and of any collision, so there are no clusters, pulses or bursts of noise.
+- **Real signals.** The samples' values are a test pattern.
 
-With every part of the example suppressed, a sweep takes about seven seconds for each depth on four cores. `--timing-only` takes two or three, since it still has to find the hits in every window.
+## Time
+These are rough times for each depth of a sweep, on four cores and with 20,000 collisions unless a row says otherwise. A fast machine can be several times quicker.
 
-Windows that overlap share that work, even when they're refused. With the detector `tpc 32 128 10 40 0 3999` and the occupancy `tpc 5`, `sweep 8192 --timing-only --latency 4000` takes about 15 seconds, and about 4 with `--spacing 40`. A jitter of over 30 windows loses some of the saving, and so do windows that have millions of ticks between all their links.
+| The sweep | Its time |
+|-|-|
+| The example | 1 to 2 s |
+| The example with deep rings and rare triggers: `sweep 32768 --spacing 40000` | over 90 s |
+| The example with `--timing-only` and ten million collisions, at any depth | 1 s |
+| The example with every part suppressed | 7 s |
+| The same with `--timing-only` | 2 to 3 s |
+| Long suppressed windows: `sweep 8192 --timing-only --latency 4000`, with the detector `tpc 32 128 10 40 0 3999` and the occupancy `tpc 5` | 15 s |
+| The same with `--spacing 40` | 4 s |
+
+Deep rings are slow because they go on recording between triggers. With suppression, even `--timing-only` has to find the hits in every window, though windows that overlap share that work, even when they're refused. A jitter of over 30 windows loses some of that saving, and so do windows that have millions of ticks between all their links.
+
+With `--misses`, random collisions are drawn as they're needed, so a high limit costs no time or memory until it's used. A trigger file is always read whole, and `trace` and `events` find where to stop before they print anything.
 
 ## Memory
 A run needs 5 MB, 300 bytes for each link, and memory for:
-- **Its triggers:** 30 to 50 bytes for each collision on four cores. More cores try more depths at once, at about 8 bytes more for each.
+- **Its triggers:** 30 to 50 bytes for each collision on four cores. More cores try more depths at once, and a sweep with `--misses` tries them all at once, at about 8 bytes more for each.
 - **Its rings,** if it moves samples: for each sample of depth, 4 bytes in each channel and 8 in each link. That's 17 GB for the example at a depth of a million. A suppressed channel takes 6 bytes in place of 4. A sweep has one depth's rings at a time, so count its deepest.
 - **Its events,** if it moves samples: for each tick of a window, 4 bytes in each channel, or 8 in a suppressed one, whatever its occupancy. Count at least 17 MB, since small events are built in batches. `events` needs 6 bytes more for each tick of the longest window, to print a line.
 - **The blame of its suppressed parts,** for each depth: 10 bytes in each channel, and in each link 600, plus 8 for each of a window's first 1,024 ticks.
@@ -163,15 +212,15 @@ With the detector `tpc 32 128 10 4000 0 19999`, these are the peaks at a depth o
 Nothing checks that the machine has that much. A system that promises more than it has, as Linux does, may kill the run, and a sweep prints nothing until all its depths are done.
 
 ## How sure it is
-These hold for every detector, occupancy, depth and list of triggers that the program takes. They're about runs that finish, and don't rule out a panic or a lack of memory.
+The proofs hold for every detector, occupancy, depth and list of triggers that the program takes. They're about runs that finish, and don't rule out a panic or a lack of memory.
 
 The *gate* is the code that accepts or refuses a trigger, from what the links already have queued. Each command has to put every trigger to it once, and keep the queues from one trigger to the next. That's proved for a sweep's misses and blame, but only tested for `trace`, `events` and the samples that a sweep moves.
 
 **Proved, for the hits** (src/hits.stet):
 - For one seed, channel and tick, raising the channel's occupancy never removes a hit, and the other channels' occupancies make no difference. 0% has no hits, and 100% has nothing else.
 
-**Proved, for the decisions** (src/gate.stet, src/windows.stet and src/hit_cache.stet):
-- A trigger is pinned in every part of the detector, or it changes nothing.
+**Proved, for the decisions** (src/gate.stet, src/gate/, src/windows.stet and src/hit_cache.stet):
+- A trigger is pinned in every part of the detector, or it changes nothing that decides a verdict.
 - A trigger is accepted exactly when no ring has overwritten its window and, by the links' rates and queues, every new sample would leave before its ring came round to it. That includes empty samples, on every link of a suppressed part.
 - Every refusal names a buffer that had overwritten a sample of the window, or that couldn't have sent one in time. It lists each link at fault once, in the detector's order, with that link's lowest channel at fault. Where a suppressed link lacks room, the sample is that channel's earliest that would be late.
 - A trigger asks the links for just those samples of its window that no accepted trigger has asked for.
@@ -186,7 +235,7 @@ The *gate* is the code that accepts or refuses a trigger, from what the links al
 **Proved, for the results** (src/report.stet, src/tally.stet and src/sweep.stet):
 - A line of a trace says `accepted` exactly when the gate accepts its trigger. Otherwise it gives the cause, buffer and sample of one real fault.
 - Every depth of a sweep is tried on the same triggers, and counts each of them once, as kept or missed.
-- Counting a refusal adds to the blame of just the parts and links that it names, under the right cause and for the right channels.
+- Counting a refusal adds to the blame of just the parts and links that it names, under the right cause and for the right channels. That each of those has a row is checked on every refusal.
 
 **Proved, for a sweep with `--misses`** (src/sweep.stet and src/triggers.stet):
 - Every depth has at least N misses, unless the triggers ran out. The sweep stops as soon as they all have N.
