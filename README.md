@@ -38,7 +38,7 @@ A *sweep* tries the same collisions at each depth that you list. By default it d
 
 So this detector misses 6.8% of its collisions at a depth of 256, mostly because the endcap has no room. Channels are named `part/link/channel`, and a row lists those that were at fault at least once. A refusal counts in every row that's at fault, and `sole cause` counts those in which no other row was.
 
-The second table comes from moving every sample and checking every event. A sample that several events share is sent only once. `--timing-only` leaves that work out, and finds the same misses much sooner:
+The second table comes from moving every sample and checking every event. A sample that several events share is sent only once. `--timing-only` moves no samples, and finds the same misses much sooner:
 
     tmp/readout sweep 384 512 640 --timing-only --collisions 10000000
 
@@ -50,14 +50,6 @@ The second table comes from moving every sample and checking every event. A samp
 
 Each of these 14 links serves 64 channels of 12-bit samples, and sends 160 bits a tick. A window has the collision's sample, 3 before it and 12 after it.
 
-    $ echo 'calorimeter 14 64 12 160 3 12' > tmp/detector.txt
-    $ tmp/readout sweep 192 256 --timing-only --detector tmp/detector.txt
-    896 channels on 14 links, 20,000 collisions
-
-    depth  missed  fraction  channels responsible   overwritten  no room  sole cause
-      192   2,506  12.5300%  calorimeter/0-13/0-63            0    2,506       2,506
-      256     203   1.0150%  calorimeter/0-13/0-63            0      203         203
-
 These options describe the random triggers:
 
 | Option | What it sets | Default |
@@ -68,10 +60,11 @@ These options describe the random triggers:
 | `--jitter` | The most ticks that are added to that at random | 20 |
 | `--seed` | Which random run you get | 1 |
 
-In place of those, `--triggers FILE` names a file in which each line has the tick of a collision and the tick of its decision:
+In place of those, `--triggers FILE` names a file in which each line has the tick of a collision and the tick of its decision. This sweep uses both kinds of file:
 
+    echo 'calorimeter 14 64 12 160 3 12' > tmp/detector.txt
     printf '1000 1100\n1004 1103\n' > tmp/triggers.txt
-    tmp/readout sweep 224 256 --triggers tmp/triggers.txt
+    tmp/readout sweep 160 192 --detector tmp/detector.txt --triggers tmp/triggers.txt
 
 Repeating an option that takes a value is bad input, even with the same value, but a depth can be repeated. The exit code is 2 for bad input, 3 if output was lost, and 102 if the system refuses the memory. [NOTES.md](NOTES.md) has the finer rules, and the limits on each number.
 
@@ -128,15 +121,10 @@ With ten million collisions, that depth misses 9.1%. To lengthen a run, raise `-
 N misses alone are no guarantee, since they can all come while a run is still too short. With a million collisions, `sweep 32768 --spacing 50` gives 42.7%, but 8.4% and a warning if `--misses 100` stops it.
 
 ### The triggers ran out
-**With `--misses N`, all three commands warn of each depth that ends with fewer than N misses,** after any warnings that the run is too short. Standard output is then what it would be without the option:
+**With `--misses N`, all three commands warn of each depth that ends with fewer than N misses,** after any warnings that the run is too short. Standard output is then what it would be without the option.
 
-    $ tmp/readout sweep 384 512 --timing-only --collisions 1000000 --misses 100
-    4,096 channels on 43 links, 1,000,000 collisions
-
-    depth  missed  fraction  channels responsible  overwritten  no room  sole cause
-      384   1,149   0.1149%  endcap/0/0-127                  0    1,149       1,149
-      512      34   0.0034%  endcap/0/0-127                  0       34          34
-    readout: warning: the triggers ran out before depth 512 had enough misses
+    $ tmp/readout trace 208 --collisions 3 --misses 5 > /dev/null
+    readout: warning: the triggers ran out before depth 208 had enough misses
 
 ## Zero suppression, and finding a noisy channel
 Real front ends send only their *hits*, the samples that have a signal. `--occupancy FILE` works with all three commands, and gives the percentage of each channel's samples that are hits, from 0 to 100 with up to four decimals:
@@ -176,19 +164,10 @@ All of link 3's channels lacked room, since they wait in one queue. `noisiest` i
 - **Real signals.** The samples' values are a test pattern.
 
 ## Time
-These are rough times for each depth of a sweep, on four cores and with 20,000 collisions unless a row says otherwise. A fast machine can be several times quicker.
-
-| The sweep | Its time |
-|-|-|
-| The example | 1 to 2 s |
-| The example with deep rings and rare triggers: `sweep 32768 --spacing 40000` | over 90 s |
-| The example with `--timing-only` and ten million collisions, at any depth | 1 s |
-| The example with every part suppressed | 7 s |
-| The same with `--timing-only` | 2 to 3 s |
-| Long suppressed windows: `sweep 8192 --timing-only --latency 4000`, with the detector `tpc 32 128 10 40 0 3999` and the occupancy `tpc 5` | 15 s |
-| The same with `--spacing 40` | 4 s |
-
-Deep rings are slow because they go on recording between triggers. With suppression, even `--timing-only` has to find the hits in every window, though windows that overlap share that work, even when they're refused. A jitter of over 30 windows loses some of that saving, and so do windows that have millions of ticks between all their links.
+These are rough times for each depth of a sweep, on four cores. A fast machine can be several times quicker.
+- **The example** takes a second or two. The rings go on recording between triggers, so `sweep 32768 --spacing 40000` takes over a minute and a half. `--timing-only` handles about ten million collisions a second, whatever the depth.
+- **With every part suppressed,** it takes about seven seconds. `--timing-only` takes two or three, since it still has to find the hits in every window.
+- **Long suppressed windows** share that work where they overlap. With the detector `tpc 32 128 10 40 0 3999` and the occupancy `tpc 5`, `sweep 8192 --timing-only --latency 4000` takes about 15 seconds, and about 4 with `--spacing 40`. A jitter of over 30 windows loses some of the saving, and so do windows that have millions of ticks between all their links.
 
 With `--misses`, random collisions are drawn as they're needed, so a high limit costs no time or memory until it's used. A trigger file is always read whole, and `trace` and `events` find where to stop before they print anything.
 
@@ -211,51 +190,37 @@ With the detector `tpc 32 128 10 4000 0 19999`, these are the peaks at a depth o
 
 Nothing checks that the machine has that much. A system that promises more than it has, as Linux does, may kill the run, and a sweep prints nothing until all its depths are done.
 
-## How sure it is
+## What's proved, and what's only tested
 The proofs hold for every detector, occupancy, depth and list of triggers that the program takes. They're about runs that finish, and don't rule out a panic or a lack of memory.
 
-The *gate* is the code that accepts or refuses a trigger, from what the links already have queued. Each command has to put every trigger to it once, and keep the queues from one trigger to the next. That's proved for a sweep's misses and blame, but only tested for `trace`, `events` and the samples that a sweep moves.
+**Proved, for the decisions:**
+- Triggers are decided in order, and after their windows are stored. Each is pinned in every part, or changes nothing that decides a verdict.
+- A trigger is accepted exactly when no ring has overwritten its window, and every new sample, even an empty one, would leave before its ring came round to it.
+- A refusal lists each link at fault once, in the detector's order, with its lowest channel at fault and a sample that was overwritten or would be late. Where a suppressed link lacks room, that's the channel's earliest late sample.
+- A line of a trace says `accepted` exactly when its trigger is. Otherwise it gives the cause, buffer and sample of one real fault.
 
-**Proved, for the hits** (src/hits.stet):
-- For one seed, channel and tick, raising the channel's occupancy never removes a hit, and the other channels' occupancies make no difference. 0% has no hits, and 100% has nothing else.
+**Proved, for the samples:**
+- Each accepted trigger gets one event, in order. It holds exactly its window from every channel, or the hits from a suppressed one, even when it overlaps others.
+- A trigger asks the links for just the samples that no accepted one has asked for.
+- Each link takes exactly the time that the decisions allowed for, and a suppressed link spends it on hits alone. No pinned sample is overwritten before it's sent, and none is sent twice.
+- Raising a channel's occupancy never removes a hit, and other channels' occupancies make no difference. 0% has no hits, and 100% has nothing else. A remembered count of hits is never stale.
 
-**Proved, for the decisions** (src/gate.stet, src/gate/, src/windows.stet and src/hit_cache.stet):
-- A trigger is pinned in every part of the detector, or it changes nothing that decides a verdict.
-- A trigger is accepted exactly when no ring has overwritten its window and, by the links' rates and queues, every new sample would leave before its ring came round to it. That includes empty samples, on every link of a suppressed part.
-- Every refusal names a buffer that had overwritten a sample of the window, or that couldn't have sent one in time. It lists each link at fault once, in the detector's order, with that link's lowest channel at fault. Where a suppressed link lacks room, the sample is that channel's earliest that would be late.
-- A trigger asks the links for just those samples of its window that no accepted trigger has asked for.
-- A remembered count of a link's hits is always what counting them again would give.
-- Triggers reach the gate in the order of their decisions, and after their windows are stored.
+**Proved, for a sweep:**
+- Every depth is tried on the same triggers, and counts each once, as kept or missed.
+- A refusal adds to the blame of just the parts and links that it names, under the right cause and for the right channels.
+- With `--misses N`, it stops as soon as every depth has N misses, and no sooner unless the triggers run out. Its misses and blame are those of a sweep of just the triggers handled, which are the first that a trigger file decides.
 
-**Proved, for the samples** (src/lane.stet and src/builder.stet):
-- Each accepted trigger gets one event, in the same order. It holds exactly what every channel measured in its window, even when it overlaps others. Of a suppressed channel, it holds exactly the hits.
-- Each link takes exactly as long to send as the gate allowed for. So a pinned sample is never overwritten before it has been sent.
-- No sample is sent twice, and a suppressed link spends its time on hits alone.
+**Checked as it runs,** with a panic if it fails: every sample of every event is right, no link reads an overwritten sample, no sample arrives twice, and each fault has a row of blame.
 
-**Proved, for the results** (src/report.stet, src/tally.stet and src/sweep.stet):
-- A line of a trace says `accepted` exactly when the gate accepts its trigger. Otherwise it gives the cause, buffer and sample of one real fault.
-- Every depth of a sweep is tried on the same triggers, and counts each of them once, as kept or missed.
-- Counting a refusal adds to the blame of just the parts and links that it names, under the right cause and for the right channels. That each of those has a row is checked on every refusal.
+**Only tested,** against a plain model that's played tick by tick and bit by bit (src/model.tests):
+- `trace`, `events` and the samples that a sweep moves take every trigger once, and keep the links' queues from one to the next.
+- The text of `events` and `sweep` is right, including the second table, `noisiest`, `hits` and the order of the rows, and every command's lines are written out.
+- A trace names the first part and link at fault, and a hit takes its bits plus its address.
+- `--misses` is used as written, and `trace` and `events` stop where a sweep does, having printed the start of the whole run.
 
-**Proved, for a sweep with `--misses`** (src/sweep.stet and src/triggers.stet):
-- Every depth has at least N misses, unless the triggers ran out. The sweep stops as soon as they all have N.
-- Each depth's misses and blame are what a sweep without the option would give for just the triggers handled.
-- From a trigger file, it handles the first triggers in the order of their decisions.
-
-**Also checked on every run that moves samples,** which stops with a panic if one fails. These are proved not to fail, and the proofs don't rely on them:
-- Every event is compared, sample by sample, with what each channel measured in its window, and with which of those are hits.
-- No link reads a sample that has been overwritten, and no sample arrives twice.
-
-**Only tested:**
-- That each command simulates the depth, the detector, the occupancies and the seed that you asked for. The proofs hold for whichever ones the simulation is given.
-- Turning events and counts into the text of `events` and `sweep`, and writing any command's lines out. All three commands are compared with a plain detector that's played tick by tick and bit by bit (src/model.tests).
-- A sweep's second table, with or without `--misses`: the events checked, the samples in events and the samples sent. These are compared with that model too.
-- That a trace names the first part and link at fault, when there are several.
-- `noisiest`, `hits` and the order of a sweep's rows, and that a hit's size is its bits plus its address. These are also compared with the model.
-- That hits come at their occupancy and look independent. The proofs and the model take the hash that draws them as the definition of a hit.
-- That `--misses` reaches the sweep as written, that `trace` and `events` stop where a sweep does, and that their output is the start of the whole run's. These are compared with the model too.
-- Which depths get a warning.
-- That the random triggers of a run that stops are the first of the whole run.
-- Reading files and options, the order of triggers that tie, and how random triggers are spread. One case is compared with the textbook formula for dead time.
-- That the test pattern differs between ticks and links. The proofs take it as the definition of what a channel measured.
-- The examples on this page, which test/readme.sh runs. The times and sizes that it quotes were measured by hand, and slow/memory.sh measures the memory again.
+**Only tested,** in other ways:
+- Files and options are read correctly, and each command simulates what you asked for.
+- The right depths get each warning.
+- Triggers that tie keep their order, and random ones are spread as described. A random run that stops has handled the first of the whole run.
+- Hits come at their occupancy and look independent, and the test pattern differs between ticks and links. The proofs and the model take both as given.
+- This page's examples run as shown (test/readme.sh). Its times and sizes were measured by hand, and slow/memory.sh measures the memory again.

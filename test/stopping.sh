@@ -37,3 +37,14 @@ same "$(cat sweep)" "$("$PROGRAM" sweep 256 384 208 --timing-only --triggers han
 # The percentages have the decimals of the collisions handled, and not of the limit.
 "$PROGRAM" sweep 512 --timing-only --collisions 1000000000 --misses 100 > sweep
 grep -qE '^ +512 +100 +0\.[0-9]{5}% ' sweep
+
+# A depth that never has enough takes the others to the last trigger, and is the only one warned of.
+"$PROGRAM" sweep 384 512 --timing-only --collisions 1000000 --misses 100 > sweep 2>&1
+diff - sweep <<'END'
+4,096 channels on 43 links, 1,000,000 collisions
+
+depth  missed  fraction  channels responsible  overwritten  no room  sole cause
+  384   1,149   0.1149%  endcap/0/0-127                  0    1,149       1,149
+  512      34   0.0034%  endcap/0/0-127                  0       34          34
+readout: warning: the triggers ran out before depth 512 had enough misses
+END
