@@ -107,9 +107,12 @@ fn count_until(
 
     reach = min(needed + round_size, supply.size)
     supply.prepare(reach)
+    offered = supply.ready()[..reach]
+
+    // Drawing more triggers leaves those that were handled in their places.
+    prove every counter in counters { counter.is_within(parts, offered) }
 
     // A depth that has enough stays a round behind, so that it can't pass where the others stop.
-    offered = supply.ready()[..reach]
     counters.parallel_each((_, edit counter) => counter.advance(parts, offered, needed, enough))
     needed = counters.map(counter => counter.handled()).max() else panic("there is a depth")
   }

@@ -59,6 +59,7 @@ pub fn Tally.add(edit self, parts: [Part], collision: Tick, verdict: Verdict) {
     :refused(faults) => {
       @missed += 1
       for index, fault in faults {
+        // The faults so far have been counted.
         invariant are_after(@rows, old @rows, faults[..index], faults.size == 1)
 
         if fault.link is some(number) {
