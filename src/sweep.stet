@@ -118,6 +118,9 @@ fn count_until(
   }
 
   handled = supply.into_first(needed)
+
+  // No depth has gone past the end, so those that are behind can catch up.
+  prove every counter in counters { counter.is_within(parts, handled) }
   counters.parallel_each((_, edit counter) => counter.advance(parts, handled, needed))
   prove handled[..needed] == handled
   prove every counter in counters { counter.handled() == needed }
