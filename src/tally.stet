@@ -8,11 +8,11 @@ import ./triggers { Tick }
 // same one.
 pub data Blame {
   part: Size,
-  link: BlamedLink? = none,  // none for the faults that all the part's links had
   overwritten: Int = 0,
   no_room: Int = 0,
   sole_cause: Int = 0,           // the refusals in which nothing else was at fault
   lowest_channel: Size? = none,  // on each link, those from here up have been at fault
+  link: BlamedLink? = none,      // none for the faults that all the part's links had
 }
 
 // A link of a suppressed part, with the hits in the windows that it lacked room for.
